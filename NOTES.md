@@ -1,0 +1,12 @@
+# Notes
+
+## Open questions
+- **What does a mismatched bracket do to the tree?** SPEC.md names the diagnostic, but gives only two repairs: a closer is noted as missing, or stays as a leaf. So in `( a ]` both are used. The group ends after the `]`, which is its last leaf, and it has no closer. There is one diagnostic, which points at both brackets.
+
+## Rules that must always hold
+1. No token is lost, repeated or moved. Flattening the tree gives back exactly my input.
+2. The tree is well nested, whatever my brackets are. Groups never overlap, and a group's closer is always of its opener's kind.
+3. I get no diagnostics exactly when my input is balanced.
+4. If my input is balanced, I get the tree that a simple stack would build.
+5. Every bracket that has no partner is pointed at by a diagnostic, and no other token is.
+6. No input hangs or crashes my program. Time is close to linear, and depth costs no call stack.

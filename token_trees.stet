@@ -1,0 +1,3 @@
+// Nests a flat run of tokens into a tree of bracketed groups, even when the brackets are wrong.
+
+pub module
