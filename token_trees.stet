@@ -1,3 +1,57 @@
 // Nests a flat run of tokens into a tree of bracketed groups, even when the brackets are wrong.
+//
+// A position is an index into the tokens, counting from 0.
 
 pub module
+
+import ./nesting { Link }
+import ./roles
+
+// What a token does: `:opens(kind)`, `:closes(kind)` or `:ordinary`. A closer fits an opener if
+// their kinds are equal.
+pub type Role<Kind: Any> = roles.Role<Kind>
+
+// How a group ends: it's `:closed` by a closer of its own kind, or it's `:unclosed`.
+pub type Ending = nesting.Ending
+
+// A group covers the positions `open..end`, which include its brackets.
+pub data Group { open: Size, end: Size, ending: Ending }
+
+// Returns the position of the group's closer, or none if that's missing.
+pub fn Group.close(self) -> Int? {
+  if @ending == :closed { @end - 1 } else { none }
+}
+
+pub type Tree<Token: Any> { pub readonly tokens: List<Token>, links: List<Link> }
+
+// Builds the tree. It calls `role_of` once for each token, in order.
+pub fn nest<Token: Any, Kind: Key>(
+  take tokens: List<Token>,
+  role_of: fn(Token) -> Role<Kind>,
+) -> Tree<Token> {
+  links = nesting.link(roles.number(tokens, role_of))
+  Tree { tokens, links }
+}
+
+// Gives back the tokens, in their order.
+pub fn Tree.flatten(take self) -> List<Token> { take @tokens }
+
+// Returns every group at every depth, in the order of their openers.
+pub fn Tree.groups(self) -> List<Group> {
+  var groups = List<Group>()
+  for open, link in @links {
+    if link is :opener(ending, end) { groups.push(Group { open, end, ending }) }
+  }
+
+  groups
+}
+
+// Returns the group that the token at a position opens or closes. Returns none for a leaf, and for
+// a position that has no token.
+pub fn Tree.group_at(self, position: Int) -> Group? {
+  match try @links.get(position) {
+    :opener(ending, end) => Group { open: position, end, ending }
+    :closer(open) => Group { open, end: position + 1, ending: :closed }
+    :leaf | :stray => none
+  }
+}
