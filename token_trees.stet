@@ -22,7 +22,31 @@ pub fn Group.close(self) -> Int? {
   if @ending == :closed { @end - 1 } else { none }
 }
 
-pub type Tree<Token: Any> { pub readonly tokens: List<Token>, links: List<Link> }
+pub type Diagnostic =
+  | unclosed(Size)  // The opener at this position has no closer.
+  | stray(Size)     // The closer at this position has no opener.
+
+// Returns the position of the bracket that it's about.
+pub fn Diagnostic.position(self) -> Size {
+  match self {
+    :unclosed(at) | :stray(at) => at
+  }
+}
+
+Diagnostic is Shown {
+  fn text(self) -> Text {
+    match self {
+      :unclosed(open) => "the opener at token {open} is never closed"
+      :stray(close) => "the closer at token {close} closes nothing"
+    }
+  }
+}
+
+pub type Tree<Token: Any> {
+  pub readonly tokens: List<Token>,
+  pub readonly diagnostics: List<Diagnostic>,  // These are in order of position.
+  links: List<Link>,
+}
 
 // Builds the tree. It calls `role_of` once for each token, in order.
 pub fn nest<Token: Any, Kind: Key>(
@@ -30,7 +54,20 @@ pub fn nest<Token: Any, Kind: Key>(
   role_of: fn(Token) -> Role<Kind>,
 ) -> Tree<Token> {
   links = nesting.link(roles.number(tokens, role_of))
-  Tree { tokens, links }
+  Tree { tokens, diagnostics: diagnose(links), links }
+}
+
+fn diagnose(links: [Link]) -> List<Diagnostic> {
+  var diagnostics = List<Diagnostic>()
+  for at, link in links {
+    match link {
+      :opener(:unclosed, _) => diagnostics.push(:unclosed(at))
+      :stray => diagnostics.push(:stray(at))
+      :opener(:closed, _) | :closer(_) | :leaf => {}
+    }
+  }
+
+  diagnostics
 }
 
 // Gives back the tokens, in their order.
