@@ -92,3 +92,33 @@ pub fn Tree.group_at(self, position: Int) -> Group? {
     :leaf | :stray => none
   }
 }
+
+// A leaf has its token's position. It's an ordinary token, or a closer that closes nothing.
+pub type Node = leaf(Size) | group(Group)
+
+// Returns the nodes that aren't inside any group.
+pub fn Tree.roots(self) -> Nodes { Nodes { links: @links, at: 0, stop: @links.size } }
+
+// Returns the nodes that are directly inside one of this tree's groups, between its brackets.
+pub fn Tree.children(self, group: Group) -> Nodes {
+  require @group_at(group.open) == group
+
+  Nodes { links: @links, at: group.open + 1, stop: group.close() else group.end }
+}
+
+// A run of siblings, in order. Each takes constant time, however much is inside it.
+pub type Nodes { links: [Link], at: Size, stop: Size }
+
+pub Nodes is Iterator {
+  fn next(edit self) -> Node? {
+    at = @at
+    if at >= @stop { return none }
+    if @links[at] is :opener(ending, end) {
+      @at = end
+      return :group(Group { open: at, end, ending })
+    }
+
+    @at += 1
+    :leaf(at)
+  }
+}
