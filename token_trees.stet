@@ -22,6 +22,8 @@ pub fn Group.close(self) -> Int? {
   if @ending == :closed { @end - 1 } else { none }
 }
 
+fn Group.contents_end(self) -> Int { @close() else @end }
+
 pub type Diagnostic =
   | unclosed(Size)  // The opener at this position has no closer.
   | stray(Size)     // The closer at this position has no opener.
@@ -103,7 +105,7 @@ pub fn Tree.roots(self) -> Nodes { Nodes { links: @links, at: 0, stop: @links.si
 pub fn Tree.children(self, group: Group) -> Nodes {
   require @group_at(group.open) == group
 
-  Nodes { links: @links, at: group.open + 1, stop: group.close() else group.end }
+  Nodes { links: @links, at: group.open + 1, stop: group.contents_end() }
 }
 
 // A run of siblings, in order. Each takes constant time, however much is inside it.
@@ -120,5 +122,31 @@ pub Nodes is Iterator {
 
     @at += 1
     :leaf(at)
+  }
+}
+
+// A step of a walk. A group's brackets are part of its `:enter` and its `:leave`.
+pub type Step = enter(Group) | leaf(Size) | leave(Group)
+
+// Visits the whole tree in order, without recursion, so it's safe at any depth. Every group is both
+// entered and left, even if its closer is missing.
+pub fn Tree.walk(self) -> Walk { Walk { links: @links, at: 0, inside: [] } }
+
+pub type Walk { links: [Link], at: Size, inside: List<Group> }
+
+pub Walk is Iterator {
+  fn next(edit self) -> Step? {
+    at = @at
+    if @inside.last() is some(group) and at == group.contents_end() {
+      @at = group.end
+      return :leave(try @inside.pop())
+    }
+
+    link = try @links.get(at)
+    @at += 1
+    :opener(ending, end) = link else return :leaf(at)
+    entered = Group { open: at, end, ending }
+    @inside.push(entered)
+    :enter(entered)
   }
 }

@@ -1,6 +1,6 @@
 // The tests write their input as text, in which each character is a token.
 
-import token_trees { Nodes, Role, Tree, nest }
+import token_trees { Group, Nodes, Role, Tree, nest }
 
 pub fn char_role(token: Char) -> Role<Char> {
   match token {
@@ -23,11 +23,42 @@ fn outline_of(tree: Tree<Char>, nodes: Nodes) -> Text {
     match node {
       :leaf(at) => text.push_char(tree.tokens[at])
       :group(group) => {
-        closer = if group.close() is some(at) { tree.tokens[at] } else { '?' }
-        text.add("\{{tree.tokens[group.open]}{outline_of(tree, tree.children(group))}{closer}}")
+        contents = outline_of(tree, tree.children(group))
+        text.add("\{{tree.tokens[group.open]}{contents}{closer_of(tree, group)}}")
       }
     }
   }
 
   text
 }
+
+// The same as `outline`, but from a walk.
+pub fn walked_outline(tree: Tree<Char>) -> Text {
+  var text = ""
+  for step in tree.walk() {
+    match step {
+      :enter(group) => text.add("\{{tree.tokens[group.open]}")
+      :leaf(at) => text.push_char(tree.tokens[at])
+      :leave(group) => text.add("{closer_of(tree, group)}}")
+    }
+  }
+
+  text
+}
+
+fn closer_of(tree: Tree<Char>, group: Group) -> Char {
+  if group.close() is some(at) { tree.tokens[at] } else { '?' }
+}
+
+// There are few tokens, so that generated brackets often meet their own kind.
+pub table Symbol | char: Char {
+  open_round     | '('
+  close_round    | ')'
+  open_square    | '['
+  close_square   | ']'
+  open_angle     | '<'
+  close_angle    | '>'
+  letter         | 'a'
+}
+
+pub fn text_of(symbols: [Symbol]) -> Text { symbols.map(symbol => "{symbol.char}").join("") }

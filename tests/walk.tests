@@ -1,0 +1,19 @@
+import token_trees { Group }
+import ./helpers { Symbol, outline, text_of, tree_of, walked_outline }
+
+test "a walk leaves every group, even one with no closer" {
+  outer = Group { open: 0, end: 4, ending: :unclosed }
+  inner = Group { open: 1, end: 4, ending: :closed }
+  expect tree_of("([a]").walk().list()
+    == [:enter(outer), :enter(inner), :leaf(2), :leave(inner), :leave(outer)]
+}
+
+test "a walk sees the same tree as going through the children" (symbols: List<Symbol>) {
+  tree = tree_of(text_of(symbols))
+  expect walked_outline(tree) == outline(tree)
+}
+
+test "a walk meets every token once, in order" (symbols: List<Symbol>) {
+  text = text_of(symbols)
+  expect walked_outline(tree_of(text)).replace(`{`, "").replace(`}`, "").replace("?", "") == text
+}
