@@ -1,0 +1,27 @@
+import ./helpers { outline, tree_of }
+
+test "a closer that an outer group needs ends the groups inside it" {
+  tree = tree_of("[(<a]b")
+  expect outline(tree) == `{[{({<a?}?}]}b`
+  expect tree.diagnostics == [:unclosed(1), :unclosed(2)]
+}
+
+test "an extra closer doesn't break the groups around it" {
+  tree = tree_of("([a)b])")
+  expect outline(tree) == `{({[a)b]})}`
+  expect tree.diagnostics == [:stray(3)]
+}
+
+test "a closer that belongs to a later group isn't counted on" {
+  expect outline(tree_of("[(][]")) == `{[{(?}]}{[]}`
+}
+
+test "input that's cut off later doesn't change a repair" {
+  expect outline(tree_of("([)])((")) == `{({[)]})}{({(?}?}`
+}
+
+test "of two groups that cross, the outer one is kept" {
+  tree = tree_of("([)]")
+  expect outline(tree) == `{({[?})}]`
+  expect tree.diagnostics == [:unclosed(1), :stray(3)]
+}
