@@ -7,11 +7,11 @@ import ./roles { Numbered }
 import ./supply { Supply }
 
 // How a group came to its end.
-pub type Ending = closed | unclosed
+pub type Ending = closed | unclosed | mismatched
 
 pub type Link =
   | leaf
-  | stray                 // A closer that stays as a leaf.
+  | stray                 // A closer that stays as a leaf, unless it's part of a mismatch.
   | opener(Ending, Size)  // This has the position just after the group's last token.
   | closer(Size)          // This has the position of the group's opener.
 
@@ -55,6 +55,10 @@ fn Builder.add_closer(edit self, kind: Size, supply: Supply) {
     // A group leaves the stack only once, so all of these loops together take linear time.
     while @stack[@stack.size - 1].kind != kind { @end_group(:unclosed) }
     @close_group()
+  } else if @is_short_of_closers(innermost.kind, supply) {
+    // One closer too many has met one too few, so this one was probably mistyped.
+    @links.push(:leaf)
+    @end_group(:mismatched)
   } else {
     @links.push(:stray)
   }

@@ -11,7 +11,11 @@ import ./roles
 // their kinds are equal.
 pub type Role<Kind: Any> = roles.Role<Kind>
 
-// How a group ends: it's `:closed` by a closer of its own kind, or it's `:unclosed`.
+// How a group ends:
+// - `:closed`: its last token is a closer of its own kind.
+// - `:unclosed`: its closer is missing.
+// - `:mismatched`: its closer is missing, and its last child is a leaf that's a closer of another
+//   kind, which was probably meant for it.
 pub type Ending = nesting.Ending
 
 // A group covers the positions `open..end`, which include its brackets.
@@ -25,13 +29,14 @@ pub fn Group.close(self) -> Int? {
 fn Group.contents_end(self) -> Int { @close() else @end }
 
 pub type Diagnostic =
-  | unclosed(Size)  // The opener at this position has no closer.
-  | stray(Size)     // The closer at this position has no opener.
+  | unclosed(Size)          // The opener at this position has no closer.
+  | stray(Size)             // The closer at this position has no opener.
+  | mismatched(Size, Size)  // This opener's group ends at this closer, which is of another kind.
 
-// Returns the position of the bracket that it's about.
+// Returns the position of the bracket that it's about, or of the opener if there are two.
 pub fn Diagnostic.position(self) -> Size {
   match self {
-    :unclosed(at) | :stray(at) => at
+    :unclosed(at) | :stray(at) | :mismatched(at, _) => at
   }
 }
 
@@ -40,6 +45,8 @@ Diagnostic is Shown {
     match self {
       :unclosed(open) => "the opener at token {open} is never closed"
       :stray(close) => "the closer at token {close} closes nothing"
+      :mismatched(open, close) =>
+        "the opener at token {open} doesn't match the closer at token {close}"
     }
   }
 }
@@ -64,6 +71,7 @@ fn diagnose(links: [Link]) -> List<Diagnostic> {
   for at, link in links {
     match link {
       :opener(:unclosed, _) => diagnostics.push(:unclosed(at))
+      :opener(:mismatched, end) => diagnostics.push(:mismatched(at, end - 1))
       :stray => diagnostics.push(:stray(at))
       :opener(:closed, _) | :closer(_) | :leaf => {}
     }

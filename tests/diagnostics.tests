@@ -10,7 +10,16 @@ test "input that's cut off at both ends has strays and then unclosed openers, in
   expect tree.diagnostics.map(diagnostic => diagnostic.position()) == [1, 2, 5, 7]
 }
 
+test "a mismatch is listed by its opener" {
+  tree = tree_of("(<>]>")
+  expect tree.diagnostics == [:mismatched(0, 3), :stray(4)]
+  expect tree.diagnostics[0].position() == 0
+}
+
 test "a diagnostic can be printed" {
-  expect tree_of(")(").diagnostics.map(diagnostic => "{diagnostic}")
-    == ["the closer at token 0 closes nothing", "the opener at token 1 is never closed"]
+  expect tree_of(")<](").diagnostics.map(diagnostic => "{diagnostic}") == [
+    "the closer at token 0 closes nothing",
+    "the opener at token 1 doesn't match the closer at token 2",
+    "the opener at token 3 is never closed",
+  ]
 }

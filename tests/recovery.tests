@@ -25,3 +25,14 @@ test "of two groups that cross, the outer one is kept" {
   expect outline(tree) == `{({[?})}]`
   expect tree.diagnostics == [:unclosed(1), :stray(3)]
 }
+
+test "a mistyped closer ends its group, and stays in it as a leaf" {
+  tree = tree_of("<(a]b>")
+  expect outline(tree) == `{<{(a]?}b>}`
+  expect tree.diagnostics == [:mismatched(1, 3)]
+  expect tree.group_at(3) is none
+}
+
+test "a mistyped closer doesn't end an outer group of its own kind" {
+  expect outline(tree_of("[(a]b]")) == `{[{(a]?}b]}`
+}
