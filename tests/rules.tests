@@ -1,0 +1,130 @@
+// Checks the rules in NOTES.md against a simple stack, which shares no code with the package.
+
+import token_trees { Nodes, Tree }
+import ./helpers { Symbol, text_of, tree_of }
+
+const openers = "([<"
+const closers = ")]>"
+
+// Returns the positions of each pair of brackets, or none if the text isn't balanced.
+fn simple_pairs(text: Str) -> List<(Int, Int)>? {
+  var stack = List<Int>(), pairs = List<(Int, Int)>()
+  for at, byte in text.bytes {
+    if openers.has(byte) { stack.push(at) }
+    if closers.has(byte) {
+      open = try stack.pop()
+      if not fits(text[open], byte) { return none }
+      pairs.push((open, at))
+    }
+  }
+
+  if stack.is_empty() { pairs.sorted() } else { none }
+}
+
+fn fits(opener: u8, closer: u8) -> Bool {
+  openers.has(opener) and openers.find(opener) == closers.find(closer)
+}
+
+// Flattens a tree by going down through each group's children.
+fn positions_under(tree: Tree<Char>, nodes: Nodes) -> List<Int> {
+  var positions = List<Int>()
+  for node in copy nodes {
+    match node {
+      :leaf(at) => positions.push(at)
+      :group(group) => {
+        positions.push(group.open)
+        positions.append(positions_under(tree, tree.children(group)))
+        if group.close() is some(at) { positions.push(at) }
+      }
+    }
+  }
+
+  positions
+}
+
+fn check_rules(text: Str) {
+  tree = tree_of(text)
+  expect positions_under(tree, tree.roots()) == List.filled_by(text.size, at => at)
+
+  var pairs = List<(Int, Int)>(), accounted = List<Int>()
+  for group in tree.groups() {
+    close = group.close() else continue
+    expect fits(text[group.open], text[close])
+    pairs.push((group.open, close))
+    accounted.extend([group.open, close])
+  }
+
+  expected = simple_pairs(text)
+  expect tree.diagnostics.is_empty() == (expected is not none)
+  if expected is not none { expect expected == pairs }
+
+  for diagnostic in tree.diagnostics {
+    accounted.push(diagnostic.position())
+    match diagnostic {
+      :unclosed(at) => { expect openers.has(text[at]) }
+      :stray(at) => { expect closers.has(text[at]) }
+      :mismatched(open, close) => {
+        expect open < close and openers.has(text[open]) and closers.has(text[close])
+        expect not fits(text[open], text[close])
+        accounted.push(close)
+      }
+    }
+  }
+
+  // Each bracket is in exactly one pair or one diagnostic.
+  expect accounted.sorted() == List.filled_by(text.size, at => at).filter(at => text[at] != 'a')
+  expect tree.diagnostics.map(diagnostic => diagnostic.position()).is_sorted()
+}
+
+test "the rules hold for generated input" (symbols: List<Symbol>) { check_rules(text_of(symbols)) }
+
+// Returns every text of up to `size` characters from an alphabet.
+fn all_texts(alphabet: Str, size: Int) -> List<Text> {
+  if size == 0 { return [""] }
+  var texts: List<Text> = [""]
+  for rest in all_texts(alphabet, size - 1) {
+    for first in alphabet.chars { texts.push("{first}{rest}") }
+  }
+
+  texts
+}
+
+test "the rules hold for every short input" {
+  for text in all_texts("()[]<>a", 5) + all_texts("()[]", 7) { check_rules(text) }
+}
+
+fn balanced_texts() -> List<Text> {
+  (all_texts("()[]<>", 6) + all_texts("()[]", 8)).filter(text => simple_pairs(text) is not none)
+}
+
+test "one bracket that's added, removed or of the wrong kind gives one diagnostic" {
+  for text in balanced_texts() {
+    for at in 0..=text.size {
+      for added in "()[]<>".chars {
+        expect tree_of("{text[..at]}{added}{text[at..]}").diagnostics.size == 1
+      }
+    }
+
+    for at, byte in text.bytes {
+      expect tree_of("{text[..at]}{text[at + 1..]}").diagnostics.size == 1
+      for other in (if openers.has(byte) { openers } else { closers }).bytes {
+        if other == byte { continue }
+        diagnostics = tree_of("{text[..at]}{Char(other)}{text[at + 1..]}").diagnostics
+        expect diagnostics is [:mismatched(open, close)] and (open == at or close == at)
+      }
+    }
+  }
+}
+
+test "cutting off either end of balanced input keeps every pair that's left" {
+  for text in balanced_texts() {
+    pairs = try simple_pairs(text)
+    for start in 0..text.size {
+      for end in start..=text.size {
+        kept = pairs.filter(((open, close)) => start <= open and close < end)
+        groups = tree_of(text[start..end]).groups()
+        expect groups.filter_map(group => (start + group.open, start + try group.close())) == kept
+      }
+    }
+  }
+}
