@@ -1,0 +1,107 @@
+// Two uses of the package: an editor folds half-typed source, and a profiler nests a trace that
+// was cut off at both ends.
+
+import token_trees { Role, nest }
+
+const source = `
+  fn main() {
+    for x in xs {
+      print(x[0)
+    }
+    save(xs]
+  }
+  `
+
+data Token { char: Char, line: Int }
+
+fn bracket_role(token: Token) -> Role<Char> {
+  match token.char {
+    '(' | '[' | '{' => :opens(token.char)
+    ')' => :closes('(')
+    ']' => :closes('[')
+    '}' => :closes('{')
+    else => :ordinary
+  }
+}
+
+Token is Shown {
+  fn text(self) -> Text { "the {@char} on line {@line}" }
+}
+
+fn show_folds() {
+  var tokens = List<Token>()
+  for index, line in source.lines() {
+    for char in line.chars { tokens.push(Token { char, line: index + 1 }) }
+  }
+
+  tree = nest(tokens, bracket_role)
+  for group in tree.groups() {
+    first = tree.tokens[group.open].line
+    last = tree.tokens[group.end - 1].line
+    if first < last { Console.print("fold lines {first} to {last}") }
+  }
+
+  for diagnostic in tree.diagnostics {
+    Console.print(match diagnostic {
+      :unclosed(open) => "{tree.tokens[open]} is never closed"
+      :stray(close) => "{tree.tokens[close]} closes nothing"
+      :mismatched(open, close) => "{tree.tokens[open]} doesn't match {tree.tokens[close]}"
+    })
+  }
+}
+
+type Marker = begin(Text) | end(Text)
+data Event { ms: Int, marker: Marker }
+
+// Each function's name is a kind of its own.
+fn event_role(event: Event) -> Role<Str> {
+  match event.marker {
+    :begin(name) => :opens(name)
+    :end(name) => :closes(name)
+  }
+}
+
+Event is Shown {
+  fn text(self) -> Text {
+    match @marker {
+      :begin(name) | :end(name) => name
+    }
+  }
+}
+
+fn show_trace() {
+  events: List<Event> = [
+    Event { ms: 2, marker: :end("load") },
+    Event { ms: 3, marker: :begin("frame") },
+    Event { ms: 4, marker: :begin("layout") },
+    Event { ms: 9, marker: :end("layout") },
+    Event { ms: 9, marker: :begin("paint") },
+  ]
+
+  tree = nest(events, event_role)
+  var depth = 0
+  for step in tree.walk() {
+    indent = "  ".repeat(depth)
+    match step {
+      :enter(group) => {
+        begin = tree.tokens[group.open]
+        time = if group.close() is some(at) {
+          "{tree.tokens[at].ms - begin.ms} ms"
+        } else {
+          "no end"
+        }
+
+        Console.print("{indent}{begin}: {time}")
+        depth += 1
+      }
+      :leaf(at) => Console.print("{indent}{tree.tokens[at]}: no beginning")
+      :leave(_) => depth -= 1
+    }
+  }
+}
+
+fn main() {
+  show_folds()
+  Console.print("")
+  show_trace()
+}

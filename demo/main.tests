@@ -1,0 +1,17 @@
+import system { FakeStdout }
+
+test "the demo prints its folds, its diagnostics and its trace" {
+  var stdout = FakeStdout.new()
+  with Console = edit stdout { main() }
+  expect stdout.out.utf8_lossy().lines() == [
+    "fold lines 1 to 6",
+    "fold lines 2 to 4",
+    "the [ on line 3 is never closed",
+    "the ( on line 5 doesn't match the ] on line 5",
+    "",
+    "load: no beginning",
+    "frame: no end",
+    "  layout: 5 ms",
+    "  paint: no end",
+  ]
+}
