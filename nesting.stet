@@ -1,36 +1,44 @@
 // Works out the shape of the tree from the tokens' roles.
-//
-// The shape is one link for each token. Nothing in it is recursive, so building, copying, comparing
-// or dropping a tree takes no call stack, however deep the tree is.
 
-import ./roles { Numbered }
+import ./roles { Numbered, Role }
+import ./shape { Ending, Link, is_well_nested }
 import ./supply { Supply }
-
-// How a group came to its end.
-pub type Ending = closed | unclosed | mismatched
-
-pub type Link =
-  | leaf
-  | stray                 // A closer that stays as a leaf, unless it's part of a mismatch.
-  | opener(Ending, Size)  // This has the position just after the group's last token.
-  | closer(Size)          // This has the position of the group's opener.
 
 // A group that hasn't ended yet.
 data Open { at: Size, kind: Size }
 
 type Builder {
-  total: Size,              // The number of tokens in the input.
+  roles: [Role<Size>],      // The whole input.
   links: List<Link> = [],   // One for each token so far.
   stack: List<Open> = [],   // The innermost group is last.
   open_counts: List<Size>,  // How many groups of each kind are on the stack.
 }
+  claim is_well_nested(@links, @roles.size)
+  // The stack has the groups that may still grow, in order.
+  claim every open in @stack {
+    open.at < @links.size and @links[open.at] is :opener(:unclosed, end) and end == @roles.size
+  }
+  claim every j in 0..@stack.size {
+    every i in 0..j { @stack[i].at < @stack[j].at }
+  }
+  claim every at, link in @links {
+    if link is :opener(_, end) and end > @links.size {
+      any open in @stack { open.at == at }
+    }
+  }
+  claim every open in @stack { open.kind < @open_counts.size }
+  claim every kind, count in @open_counts { count == @stack.count(open => open.kind == kind) }
 
 pub fn link(input: Numbered) -> List<Link> {
+  claim result.size == input.roles.size and is_well_nested(result, result.size)
+
   var supply = Supply(input)
-  var builder = Builder { total: input.roles.size, open_counts: List.filled(input.kind_count, 0) }
+  var builder = Builder { roles: input.roles, open_counts: List.filled(input.kind_count, 0) }
   for at, role in input.roles {
+    invariant builder.roles == input.roles and builder.links.size == at
+
     match role {
-      :ordinary => builder.links.push(:leaf)
+      :ordinary => builder.links.push(:ordinary)
       :opens(kind) => {
         supply.pass(at, kind)
         builder.open_group(kind)
@@ -48,16 +56,19 @@ pub fn link(input: Numbered) -> List<Link> {
 // This is the recovery rule. A closer that doesn't fit the innermost group may cut it short only if
 // no later closer could do the job instead.
 fn Builder.add_closer(edit self, kind: Size, supply: Supply) {
+  require @links.size < @roles.size
+
+  claim @roles == old @roles and @links.size == old @links.size + 1
+
   innermost = @stack.last() else return @links.push(:stray)
   if innermost.kind == kind {
-    @close_group()
+    @end_group(:closed)
   } else if @is_short_of_closers(kind, supply) {
     // A group leaves the stack only once, so all of these loops together take linear time.
     while @stack[@stack.size - 1].kind != kind { @end_group(:unclosed) }
-    @close_group()
+    @end_group(:closed)
   } else if @is_short_of_closers(innermost.kind, supply) {
     // One closer too many has met one too few, so this one was probably mistyped.
-    @links.push(:leaf)
     @end_group(:mismatched)
   } else {
     @links.push(:stray)
@@ -71,19 +82,24 @@ fn Builder.is_short_of_closers(self, kind: Size, supply: Supply) -> Bool {
 
 // Until something ends it, a group is unclosed and runs to the end of the input.
 fn Builder.open_group(edit self, kind: Size) {
+  require @links.size < @roles.size
+
   @stack.push(Open { at: @links.size, kind })
   @open_counts[kind] += 1
-  @links.push(:opener(:unclosed, @total))
+  @links.push(:opener(:unclosed, @roles.size))
 }
 
-fn Builder.close_group(edit self) {
-  @links.push(:closer(@stack[@stack.size - 1].at))
-  @end_group(:closed)
-}
-
-// Ends the innermost group just after the latest token.
+// Ends the innermost group. Unless it's left unclosed, the next token is its last.
 fn Builder.end_group(edit self, ending: Ending) {
-  innermost = @stack.remove(@stack.size - 1)
+  require @links.size < @roles.size
+
+  innermost = @stack.pop() else panic("a group is open")
   @open_counts[innermost.kind] -= 1
+  match ending {
+    :closed => @links.push(:closer(innermost.at))
+    :mismatched => @links.push(:misfit(innermost.at))
+    :unclosed => {}
+  }
+
   @links[innermost.at] = :opener(ending, @links.size)
 }

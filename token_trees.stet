@@ -4,7 +4,8 @@
 
 pub module
 
-import ./nesting { Link }
+import ./shape { Link, is_well_nested }
+import ./nesting
 import ./roles
 
 // What a token does: `:opens(kind)`, `:closes(kind)` or `:ordinary`. A closer fits an opener if
@@ -16,7 +17,7 @@ pub type Role<Kind: Any> = roles.Role<Kind>
 // - `:unclosed`: its closer is missing.
 // - `:mismatched`: its closer is missing, and its last child is a leaf that's a closer of another
 //   kind, which was probably meant for it.
-pub type Ending = nesting.Ending
+pub type Ending = shape.Ending
 
 // A group covers the positions `open..end`, which include its brackets.
 pub data Group { open: Size, end: Size, ending: Ending }
@@ -56,12 +57,15 @@ pub type Tree<Token: Any> {
   pub readonly diagnostics: List<Diagnostic>,  // These are in order of position.
   links: List<Link>,
 }
+  claim @links.size == @tokens.size and is_well_nested(@links, @links.size)
 
 // Builds the tree. It calls `role_of` once for each token, in order.
 pub fn nest<Token: Any, Kind: Key>(
   take tokens: List<Token>,
   role_of: fn(Token) -> Role<Kind>,
 ) -> Tree<Token> {
+  claim identical(result.tokens, old tokens)
+
   links = nesting.link(roles.number(tokens, role_of))
   Tree { tokens, diagnostics: diagnose(links), links }
 }
@@ -73,7 +77,7 @@ fn diagnose(links: [Link]) -> List<Diagnostic> {
       :opener(:unclosed, _) => diagnostics.push(:unclosed(at))
       :opener(:mismatched, end) => diagnostics.push(:mismatched(at, end - 1))
       :stray => diagnostics.push(:stray(at))
-      :opener(:closed, _) | :closer(_) | :leaf => {}
+      :opener(:closed, _) | :closer(_) | :misfit(_) | :ordinary => {}
     }
   }
 
@@ -81,7 +85,11 @@ fn diagnose(links: [Link]) -> List<Diagnostic> {
 }
 
 // Gives back the tokens, in their order.
-pub fn Tree.flatten(take self) -> List<Token> { take @tokens }
+pub fn Tree.flatten(take self) -> List<Token> {
+  claim identical(result, old @tokens)
+
+  take @tokens
+}
 
 // Returns every group at every depth, in the order of their openers.
 pub fn Tree.groups(self) -> List<Group> {
@@ -99,7 +107,7 @@ pub fn Tree.group_at(self, position: Int) -> Group? {
   match try @links.get(position) {
     :opener(ending, end) => Group { open: position, end, ending }
     :closer(open) => Group { open, end: position + 1, ending: :closed }
-    :leaf | :stray => none
+    :ordinary | :misfit(_) | :stray => none
   }
 }
 

@@ -1,0 +1,46 @@
+// The shape of a tree, which is one link for each token.
+//
+// Nothing in it is recursive, so building, copying, comparing or dropping a tree takes no call
+// stack, however deep the tree is.
+
+// How a group came to its end.
+pub type Ending = closed | unclosed | mismatched
+
+pub type Link =
+  | ordinary
+  | opener(Ending, Size)  // This has the position just after the group's last token.
+  | closer(Size)          // This has the position of the group's opener.
+  | misfit(Size)          // A leaf that's a closer of the wrong kind for this opener.
+  | stray                 // Any other leaf that's a closer.
+
+// Whether the links are a well-nested tree of `total` tokens, or the start of one.
+pub spec fn is_well_nested(links: [Link], total: Int) -> Bool {
+  links.size <= total
+    and (every at in 0..links.size { is_linked_back(links, total, at) })
+    and every inner in 0..links.size {
+      every outer in 0..inner { is_inside_or_after(links[outer], inner, links[inner]) }
+    }
+}
+
+// The two ends of a group point at each other.
+spec fn is_linked_back(links: [Link], total: Int, at: Int) -> Bool {
+  match links[at] {
+    :opener(:unclosed, end) => at < end <= total
+    :opener(:closed, end) =>
+      at + 1 < end <= links.size and links[end - 1] is :closer(open) and open == at
+    :opener(:mismatched, end) =>
+      at + 1 < end <= links.size and links[end - 1] is :misfit(open) and open == at
+    :closer(open) => open < at and links[open] is :opener(:closed, end) and end == at + 1
+    :misfit(open) => open < at and links[open] is :opener(:mismatched, end) and end == at + 1
+    :ordinary | :stray => true
+  }
+}
+
+// A group that starts inside another one ends there too, before the other's closer or misfit.
+spec fn is_inside_or_after(outer: Link, at: Int, inner: Link) -> Bool {
+  if outer is :opener(ending, outer_end) and inner is :opener(_, end) and at < outer_end {
+    if ending == :unclosed { end <= outer_end } else { end < outer_end }
+  } else {
+    true
+  }
+}
