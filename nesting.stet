@@ -1,7 +1,7 @@
 // Works out the shape of the tree from the tokens' roles.
 
 import ./roles { Numbered, Role }
-import ./shape { Ending, Link, is_well_nested }
+import ./shape { Ending, Link, is_well_nested, suits_roles }
 import ./supply { Supply }
 
 // A group that hasn't ended yet.
@@ -13,7 +13,7 @@ type Builder {
   stack: List<Open> = [],   // The innermost group is last.
   open_counts: List<Size>,  // How many groups of each kind are on the stack.
 }
-  claim is_well_nested(@links, @roles.size)
+  claim is_well_nested(@links, @roles.size) and suits_roles(@links, @roles)
   // The stack has the groups that may still grow, in order.
   claim every open in @stack {
     open.at < @links.size and @links[open.at] is :opener(:unclosed, end) and end == @roles.size
@@ -26,11 +26,14 @@ type Builder {
       any open in @stack { open.at == at }
     }
   }
-  claim every open in @stack { open.kind < @open_counts.size }
+  claim every open in @stack {
+    open.kind < @open_counts.size and @roles[open.at] == :opens(open.kind)
+  }
   claim every kind, count in @open_counts { count == @stack.count(open => open.kind == kind) }
 
 pub fn link(input: Numbered) -> List<Link> {
   claim result.size == input.roles.size and is_well_nested(result, result.size)
+  claim suits_roles(result, input.roles)
 
   var supply = Supply(input)
   var builder = Builder { roles: input.roles, open_counts: List.filled(input.kind_count, 0) }
@@ -56,7 +59,7 @@ pub fn link(input: Numbered) -> List<Link> {
 // This is the recovery rule. A closer that doesn't fit the innermost group may cut it short only if
 // no later closer could do the job instead.
 fn Builder.add_closer(edit self, kind: Size, supply: Supply) {
-  require @links.size < @roles.size
+  proved require @roles.get(@links.size) == :closes(kind)
 
   claim @roles == old @roles and @links.size == old @links.size + 1
 
@@ -82,7 +85,7 @@ fn Builder.is_short_of_closers(self, kind: Size, supply: Supply) -> Bool {
 
 // Until something ends it, a group is unclosed and runs to the end of the input.
 fn Builder.open_group(edit self, kind: Size) {
-  require @links.size < @roles.size
+  proved require @roles.get(@links.size) == :opens(kind)
 
   @stack.push(Open { at: @links.size, kind })
   @open_counts[kind] += 1
@@ -91,7 +94,9 @@ fn Builder.open_group(edit self, kind: Size) {
 
 // Ends the innermost group. Unless it's left unclosed, the next token is its last.
 fn Builder.end_group(edit self, ending: Ending) {
-  require @links.size < @roles.size
+  proved require @roles.get(@links.size) is some(:closes(kind))
+    and @stack.last() is some(open)
+    and (ending == :closed) == (open.kind == kind)
 
   innermost = @stack.pop() else panic("a group is open")
   @open_counts[innermost.kind] -= 1

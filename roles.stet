@@ -3,6 +3,10 @@
 
 pub type Role<Kind: Any> = opens(Kind) | closes(Kind) | ordinary
 
+pub spec fn fits<Kind: Key>(opener: Role<Kind>, closer: Role<Kind>) -> Bool {
+  opener is :opens(opened) and closer is :closes(closed) and opened == closed
+}
+
 // One role for each token. The kinds are numbered from 0, in the order that they first appear.
 pub data Numbered { roles: List<Role<Size>>, kind_count: Size }
 
@@ -10,8 +14,24 @@ pub fn number<Token: Any, Kind: Key>(
   tokens: [Token],
   role_of: fn(Token) -> Role<Kind>,
 ) -> Numbered {
+  claim is_renaming(tokens.map(role_of), result.roles)
+
   var numbers = Map<Kind, Size>(), roles = List<Role<Size>>()
-  for token in tokens {
+  for done, token in tokens {
+    invariant roles.size == done
+    invariant every _, number in numbers { number < numbers.size }
+    invariant every a, m in numbers {
+      every b, n in numbers { (a == b) == (m == n) }
+    }
+
+    invariant every at in 0..done {
+      match role_of(tokens[at]) {
+        :opens(kind) => roles[at] is :opens(n) and numbers.get(kind) == n
+        :closes(kind) => roles[at] is :closes(n) and numbers.get(kind) == n
+        :ordinary => roles[at] is :ordinary
+      }
+    }
+
     roles.push(match role_of(token) {
       :opens(kind) => :opens(number_of(edit numbers, kind))
       :closes(kind) => :closes(number_of(edit numbers, kind))
@@ -27,4 +47,18 @@ fn number_of<Kind: Key>(edit numbers: Map<Kind, Size>, take kind: Kind) -> Size 
   fresh = numbers.size
   numbers.put(kind, fresh)
   fresh
+}
+
+// Whether two runs of roles differ only in what their kinds are called.
+pub spec fn is_renaming<A: Key, B: Key>(before: [Role<A>], after: [Role<B>]) -> Bool {
+  before.size == after.size
+    and (every at in 0..before.size {
+      (before[at] is :opens(_)) == (after[at] is :opens(_))
+        and (before[at] is :closes(_)) == (after[at] is :closes(_))
+    })
+    and every close in 0..before.size {
+      every open in 0..close {
+        fits(before[open], before[close]) == fits(after[open], after[close])
+      }
+    }
 }

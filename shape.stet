@@ -3,6 +3,8 @@
 // Nothing in it is recursive, so building, copying, comparing or dropping a tree takes no call
 // stack, however deep the tree is.
 
+import ./roles { Role, fits }
+
 // How a group came to its end.
 pub type Ending = closed | unclosed | mismatched
 
@@ -42,5 +44,18 @@ spec fn is_inside_or_after(outer: Link, at: Int, inner: Link) -> Bool {
     if ending == :unclosed { end <= outer_end } else { end < outer_end }
   } else {
     true
+  }
+}
+
+// Whether each link suits its token's role.
+pub spec fn suits_roles<Kind: Key>(links: [Link], roles: [Role<Kind>]) -> Bool {
+  links.size <= roles.size and every at, link in links {
+    match link {
+      :ordinary => roles[at] is :ordinary
+      :opener(_, _) => roles[at] is :opens(_)
+      :closer(open) => open < at and fits(roles[open], roles[at])
+      :misfit(open) => open < at and roles[at] is :closes(_) and not fits(roles[open], roles[at])
+      :stray => roles[at] is :closes(_)
+    }
   }
 }

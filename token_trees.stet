@@ -4,7 +4,7 @@
 
 pub module
 
-import ./shape { Link, is_well_nested }
+import ./shape { Link, is_well_nested, suits_roles }
 import ./nesting
 import ./roles
 
@@ -65,6 +65,7 @@ pub fn nest<Token: Any, Kind: Key>(
   role_of: fn(Token) -> Role<Kind>,
 ) -> Tree<Token> {
   claim identical(result.tokens, old tokens)
+  claim suits_roles(result.links, (old tokens).map(role_of))
 
   links = nesting.link(roles.number(tokens, role_of))
   Tree { tokens, diagnostics: diagnose(links), links }
