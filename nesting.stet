@@ -1,7 +1,8 @@
 // Works out the shape of the tree from the tokens' roles.
 
+import ./balance { is_balanced, is_simple_pair, simple_stack }
 import ./roles { Numbered, Role }
-import ./shape { Ending, Link, is_well_nested, suits_roles }
+import ./shape { Ending, Link, is_fault, is_well_nested, suits_roles }
 import ./supply { Supply }
 
 // A group that hasn't ended yet.
@@ -30,15 +31,37 @@ type Builder {
     open.kind < @open_counts.size and @roles[open.at] == :opens(open.kind)
   }
   claim every kind, count in @open_counts { count == @stack.count(open => open.kind == kind) }
+  claim @repairs() >= 0
+
+// The number of faults so far, apart from groups that may yet be closed.
+spec fn Builder.repairs(self) -> Int { @links.count(link => is_fault(link)) - @stack.size }
+
+// Whether it has done just what a simple stack would, or else has made a repair where that gave up.
+spec fn Builder.follows_simple_stack(self) -> Bool {
+  stack = simple_stack(@roles, @links.size) else return @repairs() > 0
+  @repairs() == 0
+    and stack.size == @stack.size
+    and (every i, open in @stack { stack[i] == open.at })
+    and every at, link in @links {
+      if link is :closer(open) { is_simple_pair(@roles, open, at) }
+    }
+}
 
 pub fn link(input: Numbered) -> List<Link> {
   claim result.size == input.roles.size and is_well_nested(result, result.size)
   claim suits_roles(result, input.roles)
+  claim result.any(link => is_fault(link)) == not is_balanced(input.roles)
+  claim if is_balanced(input.roles) {
+    every at, link in result {
+      if link is :closer(open) { is_simple_pair(input.roles, open, at) }
+    }
+  }
 
   var supply = Supply(input)
   var builder = Builder { roles: input.roles, open_counts: List.filled(input.kind_count, 0) }
   for at, role in input.roles {
     invariant builder.roles == input.roles and builder.links.size == at
+    invariant builder.follows_simple_stack()
 
     match role {
       :ordinary => builder.links.push(:ordinary)
@@ -62,13 +85,20 @@ fn Builder.add_closer(edit self, kind: Size, supply: Supply) {
   proved require @roles.get(@links.size) == :closes(kind)
 
   claim @roles == old @roles and @links.size == old @links.size + 1
+  claim if (old self).follows_simple_stack() { @follows_simple_stack() }
 
   innermost = @stack.last() else return @links.push(:stray)
   if innermost.kind == kind {
     @end_group(:closed)
   } else if @is_short_of_closers(kind, supply) {
     // A group leaves the stack only once, so all of these loops together take linear time.
-    while @stack[@stack.size - 1].kind != kind { @end_group(:unclosed) }
+    while @stack[@stack.size - 1].kind != kind {
+      invariant @roles == old @roles and @links.size == old @links.size
+      invariant @repairs() > 0 or identical(@stack, old @stack)
+
+      @end_group(:unclosed)
+    }
+
     @end_group(:closed)
   } else if @is_short_of_closers(innermost.kind, supply) {
     // One closer too many has met one too few, so this one was probably mistyped.

@@ -59,3 +59,6 @@ pub spec fn suits_roles<Kind: Key>(links: [Link], roles: [Role<Kind>]) -> Bool {
     }
   }
 }
+
+// Whether the link gets a diagnostic.
+pub spec fn is_fault(link: Link) -> Bool { link is :stray | :opener(:unclosed | :mismatched, _) }

@@ -4,7 +4,8 @@
 
 pub module
 
-import ./shape { Link, is_well_nested, suits_roles }
+import ./balance { is_balanced, is_simple_pair, renaming_keeps_stack, simple_stack }
+import ./shape { Link, is_fault, is_well_nested, suits_roles }
 import ./nesting
 import ./roles
 
@@ -64,14 +65,36 @@ pub fn nest<Token: Any, Kind: Key>(
   take tokens: List<Token>,
   role_of: fn(Token) -> Role<Kind>,
 ) -> Tree<Token> {
-  claim identical(result.tokens, old tokens)
-  claim suits_roles(result.links, (old tokens).map(role_of))
+  spec given = (old tokens).map(role_of)
 
-  links = nesting.link(roles.number(tokens, role_of))
+  claim identical(result.tokens, old tokens)
+  claim suits_roles(result.links, given)
+  claim result.diagnostics.is_empty() == is_balanced(given)
+  claim if is_balanced(given) {
+    every at, role in given {
+      if role is not :ordinary {
+        result.group_at(at) is some(group)
+          and group.close() is some(close)
+          and (at == group.open or at == close)
+          and is_simple_pair(given, group.open, close)
+      }
+    }
+  }
+
+  numbered = roles.number(tokens, role_of)
+  prove every count in 0..=given.size {
+    simple_stack(given, count) == simple_stack(numbered.roles, count)
+  } by {
+    renaming_keeps_stack(given, numbered.roles, count)
+  }
+
+  links = nesting.link(numbered)
   Tree { tokens, diagnostics: diagnose(links), links }
 }
 
 fn diagnose(links: [Link]) -> List<Diagnostic> {
+  claim result.size == links.count(link => is_fault(link))
+
   var diagnostics = List<Diagnostic>()
   for at, link in links {
     match link {
