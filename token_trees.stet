@@ -42,6 +42,22 @@ pub fn Diagnostic.position(self) -> Size {
   }
 }
 
+spec fn Diagnostic.points_at(self, position: Int) -> Bool {
+  match self {
+    :unclosed(at) | :stray(at) => position == at
+    :mismatched(open, close) => position == open or position == close
+  }
+}
+
+spec fn Diagnostic.is_true_of(self, links: [Link]) -> Bool {
+  match self {
+    :unclosed(open) => links.get(open) is some(:opener(:unclosed, _))
+    :stray(close) => links.get(close) is some(:stray)
+    :mismatched(open, close) =>
+      links.get(open) is some(:opener(:mismatched, end)) and end == close + 1
+  }
+}
+
 Diagnostic is Shown {
   fn text(self) -> Text {
     match self {
@@ -81,6 +97,15 @@ pub fn nest<Token: Any, Kind: Key>(
     }
   }
 
+  // A token is pointed at exactly if it's a bracket that has no partner.
+  claim every at, role in given {
+    result.diagnostics.any(diagnostic => diagnostic.points_at(at))
+      == (role is not :ordinary and not result.has_partner(at))
+  }
+
+  claim every diagnostic in result.diagnostics { diagnostic.is_true_of(result.links) }
+  claim is_in_order(result.diagnostics)
+
   numbered = roles.number(tokens, role_of)
   prove every count in 0..=given.size {
     simple_stack(given, count) == simple_stack(numbered.roles, count)
@@ -92,11 +117,29 @@ pub fn nest<Token: Any, Kind: Key>(
   Tree { tokens, diagnostics: diagnose(links), links }
 }
 
+spec fn Tree.has_partner(self, at: Size) -> Bool {
+  @links.get(at) is some(:opener(:closed, _) | :closer(_))
+}
+
+spec fn is_in_order(diagnostics: [Diagnostic]) -> Bool {
+  every i in 1..diagnostics.size { diagnostics[i - 1].position() < diagnostics[i].position() }
+}
+
 fn diagnose(links: [Link]) -> List<Diagnostic> {
+  proved require is_well_nested(links, links.size)
+
   claim result.size == links.count(link => is_fault(link))
+  claim is_in_order(result) and every diagnostic in result { diagnostic.is_true_of(links) }
+  claim every at, link in links {
+    if is_fault(link) {
+      any diagnostic in result { diagnostic.position() == at }
+    }
+  }
 
   var diagnostics = List<Diagnostic>()
   for at, link in links {
+    invariant every diagnostic in diagnostics { diagnostic.position() < at }
+
     match link {
       :opener(:unclosed, _) => diagnostics.push(:unclosed(at))
       :opener(:mismatched, end) => diagnostics.push(:mismatched(at, end - 1))
