@@ -1,9 +1,40 @@
 // This file is only here for its proofs, and the package's users can't import it.
 
-import ./token_trees { Role, Tree, nest }
+import ./token_trees { Group, Role, Tree, nest }
 
 // A generic function is proved for the types that it's given. Here each token is its own role, so
 // the proofs cover every run of roles.
 pub fn nest_numbers(take tokens: List<Role<Int>>) -> Tree<Role<Int>> {
   nest(tokens, token => token)
+}
+
+// Flattening a tree by walking it meets every position once, in order, and leaves each group that
+// it enters, innermost first.
+pub fn walked_positions(tree: Tree<Role<Int>>) -> List<Int> {
+  claim result == range_list(0, tree.tokens.size)
+  claim never panics
+  claim terminates
+
+  var positions = List<Int>(), entered = List<Group>(), walk = tree.walk()
+  loop {
+    invariant positions == range_list(0, walk.position()) and entered == walk.entered()
+    invariant walk.position() + walk.tokens_left() == tree.tokens.size
+    decreases 2 * walk.tokens_left() + entered.size
+
+    step = walk.next() else break
+    match step {
+      :enter(group) => {
+        entered.push(group)
+        positions.push(group.open)
+      }
+      :leaf(at) => positions.push(at)
+      :leave(group) => {
+        if entered.pop() != group { panic("a group was left out of turn") }
+        if group.close() is some(at) { positions.push(at) }
+      }
+    }
+  }
+
+  if not entered.is_empty() { panic("a group was never left") }
+  positions
 }

@@ -182,20 +182,39 @@ pub fn Tree.group_at(self, position: Int) -> Group? {
 pub type Node = leaf(Size) | group(Group)
 
 // Returns the nodes that aren't inside any group.
-pub fn Tree.roots(self) -> Nodes { Nodes { links: @links, at: 0, stop: @links.size } }
+pub fn Tree.roots(self) -> Nodes {
+  claim result.at == 0 and result.stop == @tokens.size and result.links == @links
+
+  Nodes { links: @links, at: 0, stop: @links.size }
+}
 
 // Returns the nodes that are directly inside one of this tree's groups, between its brackets.
 pub fn Tree.children(self, group: Group) -> Nodes {
   require @group_at(group.open) == group
+
+  claim result.at == group.open + 1 and result.links == @links
+  claim result.stop == if group.ending == :closed { group.end - 1 } else { group.end }
 
   Nodes { links: @links, at: group.open + 1, stop: group.contents_end() }
 }
 
 // A run of siblings, in order. Each takes constant time, however much is inside it.
 pub type Nodes { links: [Link], at: Size, stop: Size }
+  claim is_well_nested(@links, @links.size) and @at <= @stop <= @links.size
+  claim every at in @at..@stop {
+    if @links[at] is :opener(_, end) { end <= @stop }
+  }
 
 pub Nodes is Iterator {
   fn next(edit self) -> Node? {
+    // The nodes cover the run with no gap and no overlap.
+    claim @stop == old @stop and @links == old @links
+    claim match result {
+      some(:leaf(at)) => at == old @at and @at == at + 1
+      some(:group(group)) => group.open == old @at and @at == group.end
+      none => old @at == @stop
+    }
+
     at = @at
     if at >= @stop { return none }
     if @links[at] is :opener(ending, end) {
@@ -216,6 +235,19 @@ pub type Step = enter(Group) | leaf(Size) | leave(Group)
 pub fn Tree.walk(self) -> Walk { Walk { links: @links, at: 0, inside: [] } }
 
 pub type Walk { links: [Link], at: Size, inside: List<Group> }
+  claim is_well_nested(@links, @links.size) and @at <= @links.size
+  claim every group in @inside {
+    group.open < @at <= group.contents_end()
+      and @links[group.open] == :opener(group.ending, group.end)
+  }
+  claim every j in 0..@inside.size {
+    every i in 0..j { @inside[j].end <= @inside[i].contents_end() }
+  }
+
+// These are for the proof in proved.stet.
+internal spec fn Walk.tokens_left(self) -> Int { @links.size - @at }
+internal spec fn Walk.position(self) -> Int { @at }
+internal spec fn Walk.entered(self) -> [Group] { @inside }
 
 pub Walk is Iterator {
   fn next(edit self) -> Step? {
