@@ -61,6 +61,7 @@ pub fn link(input: Numbered) -> List<Link> {
   var builder = Builder { roles: input.roles, open_counts: List.filled(input.kind_count, 0) }
   for at, role in input.roles {
     invariant builder.roles == input.roles and builder.links.size == at
+    invariant builder.open_counts.size == input.kind_count
     invariant builder.follows_simple_stack()
 
     match role {
@@ -85,6 +86,7 @@ fn Builder.add_closer(edit self, kind: Size, supply: Supply) {
   proved require @roles.get(@links.size) == :closes(kind)
 
   claim @roles == old @roles and @links.size == old @links.size + 1
+  claim @open_counts.size == old @open_counts.size
   claim if (old self).follows_simple_stack() { @follows_simple_stack() }
 
   innermost = @stack.last() else return @links.push(:stray)
@@ -94,7 +96,9 @@ fn Builder.add_closer(edit self, kind: Size, supply: Supply) {
     // A group leaves the stack only once, so all of these loops together take linear time.
     while @stack[@stack.size - 1].kind != kind {
       invariant @roles == old @roles and @links.size == old @links.size
+      invariant @open_counts.size == old @open_counts.size and @open_counts[kind] > 0
       invariant @repairs() > 0 or identical(@stack, old @stack)
+      decreases @stack.size
 
       @end_group(:unclosed)
     }

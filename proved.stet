@@ -1,11 +1,30 @@
 // This file is only here for its proofs, and the package's users can't import it.
 
-import ./token_trees { Group, Role, Tree, nest }
+import ./token_trees { Group, Node, Role, Tree, nest }
 
 // A generic function is proved for the types that it's given. Here each token is its own role, so
 // the proofs cover every run of roles.
 pub fn nest_numbers(take tokens: List<Role<Int>>) -> Tree<Role<Int>> {
+  claim never panics
+  claim terminates
+
   nest(tokens, token => token)
+}
+
+pub fn nest_names(take tokens: List<Role<Text>>) -> Tree<Role<Text>> {
+  claim never panics
+  claim terminates
+
+  nest(tokens, token => token)
+}
+
+// `children` accepts every group that `groups` returns.
+pub fn first_child(tree: Tree<Role<Int>>, index: Size) -> Node? {
+  claim never panics
+
+  group = try tree.groups().get(index)
+  var children = tree.children(group)
+  children.next()
 }
 
 // Flattening a tree by walking it meets every position once, in order, and leaves each group that

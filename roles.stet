@@ -8,7 +8,10 @@ pub spec fn fits<Kind: Key>(opener: Role<Kind>, closer: Role<Kind>) -> Bool {
 }
 
 // One role for each token. The kinds are numbered from 0, in the order that they first appear.
-pub data Numbered { roles: List<Role<Size>>, kind_count: Size }
+pub type Numbered { pub readonly roles: List<Role<Size>>, pub readonly kind_count: Size }
+  claim every role in @roles {
+    if role is :opens(kind) | :closes(kind) { kind < @kind_count }
+  }
 
 pub fn number<Token: Any, Kind: Key>(
   tokens: [Token],

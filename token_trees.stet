@@ -160,6 +160,11 @@ pub fn Tree.flatten(take self) -> List<Token> {
 
 // Returns every group at every depth, in the order of their openers.
 pub fn Tree.groups(self) -> List<Group> {
+  claim every group in result { @group_at(group.open) == group }
+  claim every at in 0..@tokens.size {
+    if @group_at(at) is some(group) { result.has(group) }
+  }
+
   var groups = List<Group>()
   for open, link in @links {
     if link is :opener(ending, end) { groups.push(Group { open, end, ending }) }
