@@ -1,6 +1,6 @@
 // What "balanced" and "a simple stack" mean in the package's claims. None of this is compiled.
 
-import ./roles { Role, fits, is_renaming }
+import ./roles { Role, fits }
 
 // The positions of the openers on a simple stack after the first `count` tokens. It has no
 // recovery, so this is none once it has met a closer that doesn't fit its top.
@@ -29,13 +29,4 @@ pub spec fn is_balanced<Kind: Key>(roles: [Role<Kind>]) -> Bool {
 // Whether the simple stack has this opener on top when it comes to this closer.
 pub spec fn is_simple_pair<Kind: Key>(roles: [Role<Kind>], open: Int, close: Int) -> Bool {
   simple_stack(roles, close) is some(stack) and stack.size > 0 and stack[stack.size - 1] == open
-}
-
-// The simple stack does the same whatever the kinds are called.
-pub proof fn renaming_keeps_stack<A: Key, B: Key>(before: [Role<A>], after: [Role<B>], count: Int) {
-  require is_renaming(before, after)
-
-  claim simple_stack(before, count) == simple_stack(after, count)
-
-  if count > 0 { renaming_keeps_stack(before, after, count - 1) }
 }

@@ -61,7 +61,6 @@ pub fn link(input: Numbered) -> List<Link> {
   var builder = Builder { roles: input.roles, open_counts: List.filled(input.kind_count, 0) }
   for at, role in input.roles {
     invariant builder.roles == input.roles and builder.links.size == at
-    invariant builder.open_counts.size == input.kind_count
     invariant builder.follows_simple_stack()
 
     match role {

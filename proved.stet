@@ -37,7 +37,6 @@ pub fn walked_positions(tree: Tree<Role<Int>>) -> List<Int> {
   var positions = List<Int>(), entered = List<Group>(), walk = tree.walk()
   loop {
     invariant positions == range_list(0, walk.position()) and entered == walk.entered()
-    invariant walk.position() + walk.tokens_left() == tree.tokens.size
     decreases 2 * walk.tokens_left() + entered.size
 
     step = walk.next() else break

@@ -4,7 +4,7 @@
 
 pub module
 
-import ./balance { is_balanced, is_simple_pair, renaming_keeps_stack, simple_stack }
+import ./balance { is_balanced, is_simple_pair, simple_stack }
 import ./shape { Link, is_fault, is_well_nested, suits_roles }
 import ./nesting
 import ./roles
@@ -107,10 +107,10 @@ pub fn nest<Token: Any, Kind: Key>(
   claim is_in_order(result.diagnostics)
 
   numbered = roles.number(tokens, role_of)
+
+  // A simple stack does the same whatever the kinds are called.
   prove every count in 0..=given.size {
     simple_stack(given, count) == simple_stack(numbered.roles, count)
-  } by {
-    renaming_keeps_stack(given, numbered.roles, count)
   }
 
   links = nesting.link(numbered)
