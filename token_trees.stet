@@ -32,7 +32,7 @@ fn Group.contents_end(self) -> Int { @close() else @end }
 
 pub type Diagnostic =
   | unclosed(Size)          // The opener at this position has no closer.
-  | stray(Size)             // The closer at this position has no opener.
+  | stray(Size)             // The closer at this position closes nothing.
   | mismatched(Size, Size)  // This opener's group ends at this closer, which is of another kind.
 
 // Returns the position of the bracket that it's about, or of the opener if there are two.
@@ -85,6 +85,8 @@ pub fn nest<Token: Any, Kind: Key>(
 
   claim identical(result.tokens, old tokens)
   claim suits_roles(result.links, given)
+
+  // Only balanced input has no diagnostics, and its brackets pair up as on a simple stack.
   claim result.diagnostics.is_empty() == is_balanced(given)
   claim if is_balanced(given) {
     every at, role in given {
@@ -259,7 +261,8 @@ pub Walk is Iterator {
     at = @at
     if @inside.last() is some(group) and at == group.contents_end() {
       @at = group.end
-      return :leave(try @inside.pop())
+      _ = @inside.pop()
+      return :leave(group)
     }
 
     link = try @links.get(at)
