@@ -10,3 +10,8 @@
 4. If my input is balanced, I get the tree that a simple stack would build.
 5. Every bracket that has no partner is pointed at by a diagnostic, and no other token is.
 6. No input hangs or crashes my program. Time is close to linear, and depth costs no call stack.
+
+## Other rules
+- Recovery looks ahead, so an edit late in the input can change how an earlier mistake is repaired.
+- Each bracket with no partner is in exactly one diagnostic. So two groups that cross, as in `( [ ) ]`, give an unclosed `[` and a stray `]`, and not a mismatch.
+- A token can't both open and close. For a delimiter such as `|`, `role_of` has to choose, and it may keep state to do so.
