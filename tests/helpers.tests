@@ -62,3 +62,14 @@ pub table Symbol | char: Char {
 }
 
 pub fn text_of(symbols: [Symbol]) -> Text { symbols.map(symbol => "{symbol.char}").join("") }
+
+// Returns every text of up to `size` characters from an alphabet.
+pub fn all_texts(alphabet: Str, size: Int) -> List<Text> {
+  if size == 0 { return [""] }
+  var texts: List<Text> = [""]
+  for rest in all_texts(alphabet, size - 1) {
+    for first in alphabet.chars { texts.push("{first}{rest}") }
+  }
+
+  texts
+}

@@ -36,3 +36,7 @@ test "a mistyped closer ends its group, and stays in it as a leaf" {
 test "a mistyped closer doesn't end an outer group of its own kind" {
   expect outline(tree_of("[(a]b]")) == `{[{(a]?}b]}`
 }
+
+test "a mistyped closer is a mismatch however many right ones follow it" {
+  expect tree_of("(((((]))))").diagnostics == [:mismatched(4, 5)]
+}

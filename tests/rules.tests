@@ -1,7 +1,7 @@
 // Checks the rules in NOTES.md against a simple stack, which shares no code with the package.
 
 import token_trees { Nodes, Tree }
-import ./helpers { Symbol, text_of, tree_of }
+import ./helpers { Symbol, all_texts, text_of, tree_of }
 
 const openers = "([<"
 const closers = ")]>"
@@ -77,17 +77,6 @@ fn check_rules(text: Str) {
 }
 
 test "the rules hold for generated input" (symbols: List<Symbol>) { check_rules(text_of(symbols)) }
-
-// Returns every text of up to `size` characters from an alphabet.
-fn all_texts(alphabet: Str, size: Int) -> List<Text> {
-  if size == 0 { return [""] }
-  var texts: List<Text> = [""]
-  for rest in all_texts(alphabet, size - 1) {
-    for first in alphabet.chars { texts.push("{first}{rest}") }
-  }
-
-  texts
-}
 
 test "the rules hold for every short input" {
   for text in all_texts("()[]<>a", 5) + all_texts("()[]", 7) { check_rules(text) }
