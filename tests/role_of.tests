@@ -1,0 +1,34 @@
+import token_trees { Role, nest }
+import ./helpers { Symbol, char_role, outline, text_of, tree_of }
+
+test "nest asks about each token once, in order" (symbols: List<Symbol>) {
+  var asked = List<Int>()
+  positions = List.filled_by(symbols.size, at => at)
+  _ = nest(positions, at => {
+    asked.push(at)
+    char_role(symbols[at].char)
+  })
+
+  expect asked == positions
+}
+
+test "role_of may keep state, to choose whether a bar opens or closes" {
+  var is_inside = false
+  tree = nest("|a|(|b)|c|".char_list(), token => {
+    if token != '|' { return char_role(token) }
+    is_inside = not is_inside
+    if is_inside { :opens('|') } else { :closes('|') }
+  })
+
+  expect outline(tree) == `{|a|}{({|b?})}|c{|?}`
+  expect tree.diagnostics == [:unclosed(4), :stray(7), :unclosed(9)]
+}
+
+test "the tree depends only on role_of's answers, even if the tokens are all alike" (
+  symbols: List<Symbol>,
+) {
+  var answers = symbols.map(symbol => char_role(symbol.char)).reversed()
+  tree = nest(List.filled(symbols.size, '|'), _ => answers.pop() else panic("asked too often"))
+  expected = tree_of(text_of(symbols))
+  expect tree.groups() == expected.groups() and tree.diagnostics == expected.diagnostics
+}
