@@ -1,0 +1,26 @@
+#!/bin/sh
+# Follows README.md as a new user would: adds the package to an empty program, runs the example,
+# and compares what it prints with the output that's shown.
+set -eu
+
+package=$PWD
+work=$(mktemp -d)
+trap 'rm -rf "$work"' EXIT
+
+# Prints the README's first code block in a language.
+block() {
+  awk -v fence='```'"$1" '$0 == fence { on = 1; next } on && $0 == "```" { exit } on' \
+    "$package/README.md"
+}
+
+cd "$work"
+stet new app tool empty > /dev/null
+cd app
+stet add "$package" me/token_trees
+
+block stet > src/main.stet
+block text > "$work/shown"
+test -s "$work/shown"
+
+stet run src/main.stet > "$work/printed"
+diff -u "$work/shown" "$work/printed"
