@@ -62,6 +62,7 @@ pub fn link(input: Numbered) -> List<Link> {
   for at, role in input.roles {
     invariant builder.roles == input.roles and builder.links.size == at
     invariant builder.follows_simple_stack()
+    invariant supply.is_at(input.roles, at)
 
     match role {
       :ordinary => builder.links.push(:ordinary)
@@ -83,6 +84,7 @@ pub fn link(input: Numbered) -> List<Link> {
 // no later closer could do the job instead.
 fn Builder.add_closer(edit self, kind: Size, supply: Supply) {
   proved require @roles.get(@links.size) == :closes(kind)
+  proved require supply.is_at(@roles, @links.size + 1)
 
   claim @roles == old @roles and @links.size == old @links.size + 1
   claim @open_counts.size == old @open_counts.size

@@ -1,7 +1,8 @@
 // The lookahead that guides recovery: for each kind, how many closers are still to come for the
 // groups that are open now.
 
-import ./roles { Numbered }
+import ./recovery { spare_closers }
+import ./roles { Numbered, Role }
 
 pub type Supply {
   // For each kind, the closers ahead that no opener ahead will take. Other kinds are ignored.
@@ -10,11 +11,32 @@ pub type Supply {
   spare_after: List<Size>,
 }
 
+// Whether this is the supply just before the token at a position.
+pub spec fn Supply.is_at(self, roles: [Role<Size>], position: Int) -> Bool {
+  (every kind, spare in @spare { spare == spare_closers(roles, kind, position) })
+    and @spare_after.size == roles.size
+    and every at, role in roles {
+      if role is :opens(kind) | :closes(kind) {
+        kind < @spare.size and @spare_after[at] == spare_closers(roles, kind, at + 1)
+      }
+    }
+}
+
 // Returns the supply before the first token.
 pub fn Supply.new(input: Numbered) -> Supply {
+  claim result.is_at(input.roles, 0)
+
   var spare = List<Size>.filled(input.kind_count, 0)
   var spare_after = List<Size>.filled(input.roles.size, 0)
   for at, role in reverse input.roles {
+    invariant spare.size == input.kind_count and spare_after.size == input.roles.size
+    invariant every kind, count in spare { count == spare_closers(input.roles, kind, at) }
+    invariant every later in at..input.roles.size {
+      if input.roles[later] is :opens(kind) | :closes(kind) {
+        spare_after[later] == spare_closers(input.roles, kind, later + 1)
+      }
+    }
+
     match role {
       :closes(kind) => {
         spare_after[at] = spare[kind]
