@@ -1,6 +1,10 @@
 // Works out the shape of the tree from the tokens' roles.
 
 import ./balance { is_balanced, is_simple_pair, simple_stack }
+import ./recovery {
+  follows_table, is_short, open_count, open_groups, popped, unwound, spare_closers, verdict,
+  is_by_table,
+}
 import ./roles { Numbered, Role }
 import ./shape { Ending, Link, is_fault, is_well_nested, suits_roles }
 import ./supply { Supply }
@@ -47,9 +51,16 @@ spec fn Builder.follows_simple_stack(self) -> Bool {
     }
 }
 
+spec fn Builder.openers(self) -> [Int] { @stack.map(open => open.at) }
+
+// Whether it has done just what the recovery table says.
+spec fn Builder.follows_recovery(self) -> Bool {
+  @openers() == open_groups(@roles, @links.size) and follows_table(@links, @roles)
+}
+
 pub fn link(input: Numbered) -> List<Link> {
   claim result.size == input.roles.size and is_well_nested(result, result.size)
-  claim suits_roles(result, input.roles)
+  claim suits_roles(result, input.roles) and follows_table(result, input.roles)
   claim result.any(link => is_fault(link)) == not is_balanced(input.roles)
   claim if is_balanced(input.roles) {
     every at, link in result {
@@ -62,7 +73,7 @@ pub fn link(input: Numbered) -> List<Link> {
   for at, role in input.roles {
     invariant builder.roles == input.roles and builder.links.size == at
     invariant builder.follows_simple_stack()
-    invariant supply.is_at(input.roles, at)
+    invariant builder.follows_recovery() and supply.is_at(input.roles, at)
 
     match role {
       :ordinary => builder.links.push(:ordinary)
@@ -83,14 +94,19 @@ pub fn link(input: Numbered) -> List<Link> {
 // This is the recovery rule. A closer that doesn't fit the innermost group may cut it short only if
 // no later closer could do the job instead.
 fn Builder.add_closer(edit self, kind: Size, supply: Supply) {
-  proved require @roles.get(@links.size) == :closes(kind)
+  proved require @roles.get(@links.size) == :closes(kind) and kind < @open_counts.size
   proved require supply.is_at(@roles, @links.size + 1)
 
   claim @roles == old @roles and @links.size == old @links.size + 1
   claim @open_counts.size == old @open_counts.size
   claim if (old self).follows_simple_stack() { @follows_simple_stack() }
+  claim if (old self).follows_recovery() { @follows_recovery() }
+
+  spec at = @links.size
+  spec before = @openers()
 
   innermost = @stack.last() else return @links.push(:stray)
+  prove before.last() == innermost.at
   if innermost.kind == kind {
     @end_group(:closed)
   } else if @is_short_of_closers(kind, supply) {
@@ -99,11 +115,14 @@ fn Builder.add_closer(edit self, kind: Size, supply: Supply) {
       invariant @roles == old @roles and @links.size == old @links.size
       invariant @open_counts.size == old @open_counts.size and @open_counts[kind] > 0
       invariant @repairs() > 0 or identical(@stack, old @stack)
+      invariant unwound(@roles, @openers(), at) == unwound(@roles, before, at)
+      invariant if follows_table(old @links, @roles) { follows_table(@links, @roles) }
       decreases @stack.size
 
       @end_group(:unclosed)
     }
 
+    prove @openers() == unwound(@roles, before, at)
     @end_group(:closed)
   } else if @is_short_of_closers(innermost.kind, supply) {
     // One closer too many has met one too few, so this one was probably mistyped.
@@ -115,6 +134,12 @@ fn Builder.add_closer(edit self, kind: Size, supply: Supply) {
 
 // Whether more groups of a kind are open than the rest of the input can close.
 fn Builder.is_short_of_closers(self, kind: Size, supply: Supply) -> Bool {
+  proved require kind < @open_counts.size and supply.is_at(@roles, @links.size + 1)
+
+  claim result
+    == (open_count(@roles, @openers(), kind) > spare_closers(@roles, kind, @links.size + 1))
+
+  proof counts_agree(@roles, @stack, kind)
   @open_counts[kind] > supply.closers_left(kind)
 }
 
@@ -133,6 +158,13 @@ fn Builder.end_group(edit self, ending: Ending) {
     and @stack.last() is some(open)
     and (ending == :closed) == (open.kind == kind)
 
+  claim @openers() == popped((old self).openers())
+  claim @roles == old @roles and @open_counts.size == old @open_counts.size
+  claim @links.size == old @links.size + if ending == :unclosed { 0 } else { 1 }
+  claim if follows_table(old @links, @roles) {
+    every at in 0..old @links.size { is_by_table(@roles, at, @links[at]) }
+  }
+
   innermost = @stack.pop() else panic("a group is open")
   @open_counts[innermost.kind] -= 1
   match ending {
@@ -142,4 +174,11 @@ fn Builder.end_group(edit self, ending: Ending) {
   }
 
   @links[innermost.at] = :opener(ending, @links.size)
+}
+
+proof fn counts_agree(roles: [Role<Size>], stack: [Open], kind: Size) {
+  require every open in stack { open.at < roles.size and roles[open.at] == :opens(open.kind) }
+
+  claim open_count(roles, stack.map(open => open.at), kind)
+    == stack.count(open => open.kind == kind)
 }

@@ -1,6 +1,88 @@
 // What README.md's recovery table means in the package's claims. None of this is compiled.
 
-import ./roles { Role }
+import ./roles { Role, fits }
+import ./shape { Link }
+
+// What becomes of a closer.
+pub type Verdict = closes | mismatched | stray
+
+// The table itself, for the closer at a position. `stack` has the openers of the open groups.
+pub spec fn verdict<Kind: Key>(roles: [Role<Kind>], stack: [Int], at: Int) -> Verdict {
+  require 0 <= at < roles.size, every open in stack { 0 <= open < roles.size }
+
+  innermost = stack.last() else return :stray
+  if fits(roles[innermost], roles[at]) or is_short(roles, stack, roles[at], at) {
+    :closes
+  } else if is_short(roles, stack, roles[innermost], at) {
+    :mismatched
+  } else {
+    :stray
+  }
+}
+
+// Whether more groups of a bracket's kind are open than the closers after a position can close.
+pub spec fn is_short<Kind: Key>(
+  roles: [Role<Kind>],
+  stack: [Int],
+  bracket: Role<Kind>,
+  at: Int,
+) -> Bool {
+  bracket is :opens(kind) | :closes(kind)
+    and open_count(roles, stack, kind) > spare_closers(roles, kind, at + 1)
+}
+
+pub spec fn open_count<Kind: Key>(roles: [Role<Kind>], stack: [Int], kind: Kind) -> Int {
+  stack.count(open => roles.get(open) is some(:opens(other)) and other == kind)
+}
+
+// The stack without the groups that are inside the nearest one that a closer fits.
+pub spec fn unwound<Kind: Key>(roles: [Role<Kind>], stack: [Int], at: Int) -> [Int] {
+  require 0 <= at < roles.size, every open in stack { 0 <= open < roles.size }
+  decreases stack.size
+
+  claim result.size <= stack.size and result == stack[..result.size]
+
+  innermost = stack.last() else return []
+  if fits(roles[innermost], roles[at]) { stack } else { unwound(roles, popped(stack), at) }
+}
+
+pub spec fn popped(stack: [Int]) -> [Int] { stack[..max(stack.size - 1, 0)] }
+
+// The openers of the groups that are open after the first `count` tokens, with the innermost last.
+pub spec fn open_groups<Kind: Key>(roles: [Role<Kind>], count: Int) -> [Int] {
+  claim every open in result { 0 <= open < count and open < roles.size }
+
+  if count <= 0 or count > roles.size { return [] }
+  at = count - 1
+  stack = open_groups(roles, at)
+  match roles[at] {
+    :ordinary => stack
+    :opens(_) => stack + [at]
+    :closes(_) => match verdict(roles, stack, at) {
+      :closes => popped(unwound(roles, stack, at))
+      :mismatched => popped(stack)
+      :stray => stack
+    }
+  }
+}
+
+// Whether a closer's link is the one that the table gives it.
+pub spec fn is_by_table<Kind: Key>(roles: [Role<Kind>], at: Int, link: Link) -> Bool {
+  require 0 <= at < roles.size
+
+  stack = open_groups(roles, at)
+  match link {
+    :closer(open) =>
+      verdict(roles, stack, at) == :closes and unwound(roles, stack, at).last() == open
+    :misfit(open) => verdict(roles, stack, at) == :mismatched and stack.last() == open
+    :stray => verdict(roles, stack, at) == :stray
+    :ordinary | :opener(_, _) => true
+  }
+}
+
+pub spec fn follows_table<Kind: Key>(links: [Link], roles: [Role<Kind>]) -> Bool {
+  links.size <= roles.size and every at, link in links { is_by_table(roles, at, link) }
+}
 
 // How many more closers than openers of a kind there are in `start..end`.
 spec fn surplus<Kind: Key>(roles: [Role<Kind>], kind: Kind, start: Int, end: Int) -> Int {
