@@ -1,6 +1,8 @@
 // What README.md's recovery table means in the package's claims. None of this is compiled.
 
-import ./roles { Role, fits }
+part proofs/renaming
+
+import ./roles { Role, fits, is_renaming, is_same_kind }
 import ./shape { Link }
 
 // What becomes of a closer.

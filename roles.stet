@@ -7,6 +7,10 @@ pub spec fn fits<Kind: Key>(opener: Role<Kind>, closer: Role<Kind>) -> Bool {
   opener is :opens(opened) and closer is :closes(closed) and opened == closed
 }
 
+pub spec fn is_same_kind<Kind: Key>(a: Role<Kind>, b: Role<Kind>) -> Bool {
+  a is :opens(first) | :closes(first) and b is :opens(second) | :closes(second) and first == second
+}
+
 // One role for each token. The kinds are numbered from 0, in the order that they first appear.
 pub type Numbered { pub readonly roles: List<Role<Size>>, pub readonly kind_count: Size }
   claim every role in @roles {
@@ -59,9 +63,9 @@ pub spec fn is_renaming<A: Key, B: Key>(before: [Role<A>], after: [Role<B>]) -> 
       (before[at] is :opens(_)) == (after[at] is :opens(_))
         and (before[at] is :closes(_)) == (after[at] is :closes(_))
     })
-    and every close in 0..before.size {
-      every open in 0..close {
-        fits(before[open], before[close]) == fits(after[open], after[close])
+    and every i in 0..before.size {
+      every j in 0..before.size {
+        is_same_kind(before[i], before[j]) == is_same_kind(after[i], after[j])
       }
     }
 }

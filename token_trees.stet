@@ -5,6 +5,7 @@
 pub module
 
 import ./balance { is_balanced, is_simple_pair, simple_stack }
+import ./recovery { follows_table, table_ignores_names }
 import ./shape { Link, is_fault, is_well_nested, suits_roles }
 import ./nesting
 import ./roles
@@ -99,6 +100,9 @@ pub fn nest<Token: Any, Kind: Key>(
     }
   }
 
+  // Each closer closes a group, is mismatched or is stray, as README.md's recovery table says.
+  claim follows_table(result.links, given)
+
   // A token is pointed at exactly if it's a bracket that has no partner.
   claim every at, role in given {
     result.diagnostics.any(diagnostic => diagnostic.points_at(at))
@@ -116,6 +120,7 @@ pub fn nest<Token: Any, Kind: Key>(
   }
 
   links = nesting.link(numbered)
+  proof table_ignores_names(links, given, numbered.roles)
   Tree { tokens, diagnostics: diagnose(links), links }
 }
 
