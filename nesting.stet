@@ -6,7 +6,7 @@ import ./recovery {
   is_by_table,
 }
 import ./roles { Numbered, Role }
-import ./shape { Ending, Link, is_fault, is_well_nested, suits_roles }
+import ./shape { Ending, Link, is_fault, is_never_cut_early, is_well_nested, suits_roles }
 import ./supply { Supply }
 
 // A group that hasn't ended yet.
@@ -61,6 +61,7 @@ spec fn Builder.follows_recovery(self) -> Bool {
 pub fn link(input: Numbered) -> List<Link> {
   claim result.size == input.roles.size and is_well_nested(result, result.size)
   claim suits_roles(result, input.roles) and follows_table(result, input.roles)
+  claim is_never_cut_early(result, result.size)
   claim result.any(link => is_fault(link)) == not is_balanced(input.roles)
   claim if is_balanced(input.roles) {
     every at, link in result {
@@ -73,6 +74,7 @@ pub fn link(input: Numbered) -> List<Link> {
   for at, role in input.roles {
     invariant builder.roles == input.roles and builder.links.size == at
     invariant builder.follows_simple_stack()
+    invariant is_never_cut_early(builder.links, input.roles.size)
     invariant builder.follows_recovery() and supply.is_at(input.roles, at)
 
     match role {
@@ -101,6 +103,7 @@ fn Builder.add_closer(edit self, kind: Size, supply: Supply) {
   claim @open_counts.size == old @open_counts.size
   claim if (old self).follows_simple_stack() { @follows_simple_stack() }
   claim if (old self).follows_recovery() { @follows_recovery() }
+  claim if is_never_cut_early(old @links, @roles.size) { is_never_cut_early(@links, @roles.size) }
 
   spec at = @links.size
   spec before = @openers()
@@ -117,6 +120,14 @@ fn Builder.add_closer(edit self, kind: Size, supply: Supply) {
       invariant @repairs() > 0 or identical(@stack, old @stack)
       invariant unwound(@roles, @openers(), at) == unwound(@roles, before, at)
       invariant if follows_table(old @links, @roles) { follows_table(@links, @roles) }
+      invariant every open, link in @links {
+        link == (old @links)[open]
+          or (link is :opener(:unclosed, end)
+            and end == at
+            and (old @links)[open] is :opener(_, _)
+            and every outer in @stack { outer.at < open })
+      }
+
       decreases @stack.size
 
       @end_group(:unclosed)

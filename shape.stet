@@ -60,5 +60,15 @@ pub spec fn suits_roles<Kind: Key>(links: [Link], roles: [Role<Kind>]) -> Bool {
   }
 }
 
+// Whether each unclosed group runs as far as it can: to the end of the input, or up to the closer
+// of a group around it.
+pub spec fn is_never_cut_early(links: [Link], total: Int) -> Bool {
+  every at, link in links {
+    if link is :opener(:unclosed, end) {
+      end == total or (links.get(end) is some(:closer(outer)) and outer < at)
+    }
+  }
+}
+
 // Whether the link gets a diagnostic.
 pub spec fn is_fault(link: Link) -> Bool { link is :stray | :opener(:unclosed | :mismatched, _) }

@@ -6,7 +6,7 @@ pub module
 
 import ./balance { is_balanced, is_simple_pair, simple_stack }
 import ./recovery { follows_table, table_ignores_names }
-import ./shape { Link, is_fault, is_well_nested, suits_roles }
+import ./shape { Link, is_fault, is_never_cut_early, is_well_nested, suits_roles }
 import ./nesting
 import ./roles
 
@@ -102,6 +102,7 @@ pub fn nest<Token: Any, Kind: Key>(
 
   // Each closer closes a group, is mismatched or is stray, as README.md's recovery table says.
   claim follows_table(result.links, given)
+  claim is_never_cut_early(result.links, given.size)
 
   // A token is pointed at exactly if it's a bracket that has no partner.
   claim every at, role in given {
