@@ -1,9 +1,10 @@
 // What README.md's recovery table means in the package's claims. None of this is compiled.
 
-part proofs/renaming
+part proofs/renaming, proofs/stretches
 
+import ./balance { is_balanced, is_simple_pair, simple_stack }
 import ./roles { Role, fits, is_renaming, is_same_kind }
-import ./shape { Link }
+import ./shape { Link, is_well_nested, suits_roles }
 
 // What becomes of a closer.
 pub type Verdict = closes | mismatched | stray
@@ -131,5 +132,35 @@ pub proof fn spare_is_greatest_surplus(roles: [Role<Int>], kind: Int, start: Int
       surplus(roles, kind, start, end)
         == surplus(roles, kind, start, start + 1) + surplus(roles, kind, start + 1, end)
     }
+  }
+}
+
+// The harm that no recovery rule should do: whatever is wrong before or after it, a balanced
+// stretch of the input is paired up as if it stood alone.
+pub spec fn keeps_balanced_stretches<Kind: Key>(links: [Link], roles: [Role<Kind>]) -> Bool {
+  links.size == roles.size and every end in 0..=roles.size {
+    every start in 0..end {
+      if is_balanced(roles[start..end]) {
+        every at in start..end { is_paired_within(links, roles, start, end, at) }
+      }
+    }
+  }
+}
+
+// Whether a token is ordinary, or has the partner that a simple stack gives it in `start..end`.
+spec fn is_paired_within<Kind: Key>(
+  links: [Link],
+  roles: [Role<Kind>],
+  start: Int,
+  end: Int,
+  at: Int,
+) -> Bool {
+  require 0 <= start <= at < end <= roles.size, links.size == roles.size
+
+  match links[at] {
+    :ordinary => true
+    :opener(ending, group_end) => ending == :closed and group_end <= end
+    :closer(open) => is_simple_pair(roles[start..end], open - start, at - start)
+    :misfit(_) | :stray => false
   }
 }

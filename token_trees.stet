@@ -5,7 +5,9 @@
 pub module
 
 import ./balance { is_balanced, is_simple_pair, simple_stack }
-import ./recovery { follows_table, table_ignores_names }
+import ./recovery {
+  follows_table, keeps_balanced_stretches, table_ignores_names, table_keeps_stretches,
+}
 import ./shape { Link, is_fault, is_never_cut_early, is_well_nested, suits_roles }
 import ./nesting
 import ./roles
@@ -104,6 +106,9 @@ pub fn nest<Token: Any, Kind: Key>(
   claim follows_table(result.links, given)
   claim is_never_cut_early(result.links, given.size)
 
+  // A mistake never spoils a balanced stretch of the input.
+  claim keeps_balanced_stretches(result.links, given)
+
   // A token is pointed at exactly if it's a bracket that has no partner.
   claim every at, role in given {
     result.diagnostics.any(diagnostic => diagnostic.points_at(at))
@@ -122,6 +127,7 @@ pub fn nest<Token: Any, Kind: Key>(
 
   links = nesting.link(numbered)
   proof table_ignores_names(links, given, numbered.roles)
+  proof table_keeps_stretches(links, given)
   Tree { tokens, diagnostics: diagnose(links), links }
 }
 
