@@ -27,8 +27,32 @@ pub fn first_child(tree: Tree<Role<Int>>, index: Size) -> Node? {
   children.next()
 }
 
+// Going through the roots, or a group's children, ends without a panic, and agrees with `group_at`
+// on what's a group and what's a leaf.
+pub fn read_level(tree: Tree<Role<Int>>, position: Int) {
+  claim never panics
+  claim terminates
+
+  var nodes = if tree.group_at(position) is some(parent) {
+    tree.children(parent)
+  } else {
+    tree.roots()
+  }
+
+  loop {
+    invariant nodes.is_of(tree)
+    decreases nodes.tokens_left()
+
+    node = nodes.next() else break
+    match node {
+      :group(group) => if tree.group_at(group.open) != group { panic("a group is made up") }
+      :leaf(at) => if tree.group_at(at) is not none { panic("a group's bracket is a leaf") }
+    }
+  }
+}
+
 // Flattening a tree by walking it meets every position once, in order, and leaves each group that
-// it enters, innermost first.
+// it enters, innermost first. The walk agrees with `group_at` on what's a group and what's a leaf.
 pub fn walked_positions(tree: Tree<Role<Int>>) -> List<Int> {
   claim result == range_list(0, tree.tokens.size)
   claim never panics
@@ -37,15 +61,20 @@ pub fn walked_positions(tree: Tree<Role<Int>>) -> List<Int> {
   var positions = List<Int>(), entered = List<Group>(), walk = tree.walk()
   loop {
     invariant positions == range_list(0, walk.position()) and entered == walk.entered()
+    invariant walk.is_of(tree)
     decreases 2 * walk.tokens_left() + entered.size
 
     step = walk.next() else break
     match step {
       :enter(group) => {
+        if tree.group_at(group.open) != group { panic("a group is made up") }
         entered.push(group)
         positions.push(group.open)
       }
-      :leaf(at) => positions.push(at)
+      :leaf(at) => {
+        if tree.group_at(at) is not none { panic("a group's bracket is a leaf") }
+        positions.push(at)
+      }
       :leave(group) => {
         if entered.pop() != group { panic("a group was left out of turn") }
         if group.close() is some(at) { positions.push(at) }

@@ -33,6 +33,14 @@ pub fn Group.close(self) -> Int? {
 
 fn Group.contents_end(self) -> Int { @close() else @end }
 
+spec fn Group.is_in(self, links: [Link]) -> Bool {
+  links.get(@open) is some(:opener(ending, end)) and ending == @ending and end == @end
+}
+
+spec fn is_leaf(links: [Link], at: Int) -> Bool {
+  links.get(at) is some(:ordinary | :misfit(_) | :stray)
+}
+
 pub type Diagnostic =
   | unclosed(Size)          // The opener at this position has no closer.
   | stray(Size)             // The closer at this position closes nothing.
@@ -179,8 +187,12 @@ pub fn Tree.groups(self) -> List<Group> {
     if @group_at(at) is some(group) { result.has(group) }
   }
 
+  claim every i in 1..result.size { result[i - 1].open < result[i].open }
+
   var groups = List<Group>()
   for open, link in @links {
+    invariant every group in groups { group.open < open }
+
     if link is :opener(ending, end) { groups.push(Group { open, end, ending }) }
   }
 
@@ -190,6 +202,11 @@ pub fn Tree.groups(self) -> List<Group> {
 // Returns the group that the token at a position opens or closes. Returns none for a leaf, and for
 // a position that has no token.
 pub fn Tree.group_at(self, position: Int) -> Group? {
+  claim match result {
+    some(group) => group.is_in(@links) and (position == group.open or position == group.close())
+    none => is_leaf(@links, position) or position < 0 or position >= @tokens.size
+  }
+
   match try @links.get(position) {
     :opener(ending, end) => Group { open: position, end, ending }
     :closer(open) => Group { open, end: position + 1, ending: :closed }
@@ -223,14 +240,21 @@ pub type Nodes { links: [Link], at: Size, stop: Size }
   claim every at in @at..@stop {
     if @links[at] is :opener(_, end) { end <= @stop }
   }
+  claim every at in @at..@stop {
+    if @links[at] is :closer(open) { open >= @at }
+  }
+
+// These are for the proof in proved.stet.
+internal spec fn Nodes.is_of<Token: Any>(self, tree: Tree<Token>) -> Bool { @links == tree.links }
+internal spec fn Nodes.tokens_left(self) -> Int { @stop - @at }
 
 pub Nodes is Iterator {
   fn next(edit self) -> Node? {
     // The nodes cover the run with no gap and no overlap.
     claim @stop == old @stop and @links == old @links
     claim match result {
-      some(:leaf(at)) => at == old @at and @at == at + 1
-      some(:group(group)) => group.open == old @at and @at == group.end
+      some(:leaf(at)) => at == old @at and @at == at + 1 and is_leaf(@links, at)
+      some(:group(group)) => group.open == old @at and @at == group.end and group.is_in(@links)
       none => old @at == @stop
     }
 
@@ -262,14 +286,27 @@ pub type Walk { links: [Link], at: Size, inside: List<Group> }
   claim every j in 0..@inside.size {
     every i in 0..j { @inside[j].end <= @inside[i].contents_end() }
   }
+  claim every at in @at..@links.size {
+    if @links[at] is :closer(open) and open < @at {
+      any group in @inside { group.open == open }
+    }
+  }
 
 // These are for the proof in proved.stet.
+internal spec fn Walk.is_of<Token: Any>(self, tree: Tree<Token>) -> Bool { @links == tree.links }
 internal spec fn Walk.tokens_left(self) -> Int { @links.size - @at }
 internal spec fn Walk.position(self) -> Int { @at }
 internal spec fn Walk.entered(self) -> [Group] { @inside }
 
 pub Walk is Iterator {
   fn next(edit self) -> Step? {
+    claim @links == old @links
+    claim match result {
+      some(:enter(group) | :leave(group)) => group.is_in(@links)
+      some(:leaf(at)) => is_leaf(@links, at)
+      none => true
+    }
+
     at = @at
     if @inside.last() is some(group) and at == group.contents_end() {
       @at = group.end
