@@ -60,6 +60,13 @@ spec fn Diagnostic.points_at(self, position: Int) -> Bool {
   }
 }
 
+spec fn Diagnostic.overlaps(self, other: Diagnostic) -> Bool {
+  match self {
+    :unclosed(at) | :stray(at) => other.points_at(at)
+    :mismatched(open, close) => other.points_at(open) or other.points_at(close)
+  }
+}
+
 spec fn Diagnostic.is_true_of(self, links: [Link]) -> Bool {
   match self {
     :unclosed(open) => links.get(open) is some(:opener(:unclosed, _))
@@ -124,7 +131,7 @@ pub fn nest<Token: Any, Kind: Key>(
   }
 
   claim every diagnostic in result.diagnostics { diagnostic.is_true_of(result.links) }
-  claim is_in_order(result.diagnostics)
+  claim is_in_order(result.diagnostics) and has_no_repeats(result.diagnostics)
 
   numbered = roles.number(tokens, role_of)
 
@@ -147,10 +154,18 @@ spec fn is_in_order(diagnostics: [Diagnostic]) -> Bool {
   every i in 1..diagnostics.size { diagnostics[i - 1].position() < diagnostics[i].position() }
 }
 
+// Whether no token is pointed at by two diagnostics.
+spec fn has_no_repeats(diagnostics: [Diagnostic]) -> Bool {
+  every j in 0..diagnostics.size {
+    every i in 0..j { not diagnostics[i].overlaps(diagnostics[j]) }
+  }
+}
+
 fn diagnose(links: [Link]) -> List<Diagnostic> {
   proved require is_well_nested(links, links.size)
 
   claim result.size == links.count(link => is_fault(link))
+  claim has_no_repeats(result)
   claim is_in_order(result) and every diagnostic in result { diagnostic.is_true_of(links) }
   claim every at, link in links {
     if is_fault(link) {
@@ -160,7 +175,11 @@ fn diagnose(links: [Link]) -> List<Diagnostic> {
 
   var diagnostics = List<Diagnostic>()
   for at, link in links {
-    invariant every diagnostic in diagnostics { diagnostic.position() < at }
+    invariant every diagnostic in diagnostics {
+      diagnostic.position() < at and diagnostic.is_true_of(links)
+    }
+
+    invariant has_no_repeats(diagnostics)
 
     match link {
       :opener(:unclosed, _) => diagnostics.push(:unclosed(at))
