@@ -2,8 +2,7 @@
 
 import ./balance { is_balanced, is_simple_pair, simple_stack }
 import ./recovery {
-  follows_table, is_short, open_count, open_groups, popped, unwound, spare_closers, verdict,
-  is_by_table,
+  follows_table, is_by_table, open_count, open_groups, popped, spare_closers, unwound,
 }
 import ./roles { Numbered, Role }
 import ./shape { Ending, Link, is_fault, is_never_cut_early, is_well_nested, suits_roles }

@@ -40,7 +40,6 @@ pub fn read_level(tree: Tree<Role<Int>>, position: Int) {
   }
 
   loop {
-    invariant nodes.is_of(tree)
     decreases nodes.tokens_left()
 
     node = nodes.next() else break
@@ -61,7 +60,6 @@ pub fn walked_positions(tree: Tree<Role<Int>>) -> List<Int> {
   var positions = List<Int>(), entered = List<Group>(), walk = tree.walk()
   loop {
     invariant positions == range_list(0, walk.position()) and entered == walk.entered()
-    invariant walk.is_of(tree)
     decreases 2 * walk.tokens_left() + entered.size
 
     step = walk.next() else break

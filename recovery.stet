@@ -3,7 +3,7 @@
 part proofs/renaming, proofs/stretches
 
 import ./balance { is_balanced, is_simple_pair, simple_stack }
-import ./roles { Role, fits, is_renaming, is_same_kind }
+import ./roles { Role, fits, is_renaming }
 import ./shape { Link, is_well_nested, suits_roles }
 
 // What becomes of a closer.
@@ -124,15 +124,7 @@ pub proof fn spare_is_greatest_surplus(roles: [Role<Int>], kind: Int, start: Int
     surplus(roles, kind, start, end) == spare_closers(roles, kind, start)
   }
 
-  prove surplus(roles, kind, start, start) == 0
-
-  if start < roles.size {
-    spare_is_greatest_surplus(roles, kind, start + 1)
-    prove every end in start + 1..=roles.size {
-      surplus(roles, kind, start, end)
-        == surplus(roles, kind, start, start + 1) + surplus(roles, kind, start + 1, end)
-    }
-  }
+  if start < roles.size { spare_is_greatest_surplus(roles, kind, start + 1) }
 }
 
 // The harm that no recovery rule should do: whatever is wrong before or after it, a balanced

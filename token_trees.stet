@@ -179,8 +179,6 @@ fn diagnose(links: [Link]) -> List<Diagnostic> {
       diagnostic.position() < at and diagnostic.is_true_of(links)
     }
 
-    invariant has_no_repeats(diagnostics)
-
     match link {
       :opener(:unclosed, _) => diagnostics.push(:unclosed(at))
       :opener(:mismatched, end) => diagnostics.push(:mismatched(at, end - 1))
@@ -210,8 +208,6 @@ pub fn Tree.groups(self) -> List<Group> {
 
   var groups = List<Group>()
   for open, link in @links {
-    invariant every group in groups { group.open < open }
-
     if link is :opener(ending, end) { groups.push(Group { open, end, ending }) }
   }
 
@@ -263,8 +259,7 @@ pub type Nodes { links: [Link], at: Size, stop: Size }
     if @links[at] is :closer(open) { open >= @at }
   }
 
-// These are for the proof in proved.stet.
-internal spec fn Nodes.is_of<Token: Any>(self, tree: Tree<Token>) -> Bool { @links == tree.links }
+// This is for the proof in proved.stet.
 internal spec fn Nodes.tokens_left(self) -> Int { @stop - @at }
 
 pub Nodes is Iterator {
@@ -312,7 +307,6 @@ pub type Walk { links: [Link], at: Size, inside: List<Group> }
   }
 
 // These are for the proof in proved.stet.
-internal spec fn Walk.is_of<Token: Any>(self, tree: Tree<Token>) -> Bool { @links == tree.links }
 internal spec fn Walk.tokens_left(self) -> Int { @links.size - @at }
 internal spec fn Walk.position(self) -> Int { @at }
 internal spec fn Walk.entered(self) -> [Group] { @inside }

@@ -45,7 +45,11 @@ proof fn step_ignores_names<A: Key, B: Key>(
 
   if stack.last() is some(innermost) {
     step_ignores_names(before, after, popped(stack), at)
+
+    // The table asks whether the closer's kind is short.
     shortage_ignores_names(before, after, stack, at, at)
+
+    // It also asks that of the innermost group's kind.
     shortage_ignores_names(before, after, stack, innermost, at)
   }
 }
@@ -65,14 +69,11 @@ proof fn shortage_ignores_names<A: Key, B: Key>(
     prove every i in 0..before.size {
       (before[i] is :opens(kind) | :closes(kind) and kind == a)
         == (after[i] is :opens(other) | :closes(other) and other == b)
-    } by {
-      prove is_same_kind(before[i], before[bracket]) == is_same_kind(after[i], after[bracket])
     }
 
+    // So the two names count the same tokens.
     prove every start in 0..=before.size {
       spare_closers(before, a, start) == spare_closers(after, b, start)
     }
-
-    prove open_count(before, stack, a) == open_count(after, stack, b)
   }
 }

@@ -40,22 +40,5 @@ proof fn stretch_so_far<Kind: Key>(
       }
   }
 
-  if count > 0 {
-    stretch_so_far(links, roles, start, end, count - 1)
-    at = start + count - 1
-    prove roles[start..end][count - 1] == roles[at]
-    prove is_by_table(roles, at, links[at])
-    if simple_stack(roles[start..end], count) is some(stack)
-        and simple_stack(roles[start..end], count - 1) is some(before) {
-      if roles[at] is :closes(_) {
-        open = start + before[before.size - 1]
-        prove open_groups(roles, at).last() == open and fits(roles[open], roles[at])
-        prove verdict(roles, open_groups(roles, at), at) == :closes
-        prove unwound(roles, open_groups(roles, at), at) == open_groups(roles, at)
-        prove links[at] is :closer(partner) and partner == open
-        prove is_paired_within(links, roles, start, end, at)
-          and is_paired_within(links, roles, start, end, open)
-      }
-    }
-  }
+  if count > 0 { stretch_so_far(links, roles, start, end, count - 1) }
 }
