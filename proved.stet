@@ -21,6 +21,7 @@ pub fn nest_names(take tokens: List<Role<Text>>) -> Tree<Role<Text>> {
 // `children` accepts every group that `groups` returns.
 pub fn first_child(tree: Tree<Role<Int>>, index: Size) -> Node? {
   claim never panics
+  claim terminates
 
   group = try tree.groups().get(index)
   var children = tree.children(group)
