@@ -10,6 +10,8 @@
 4. If my input is balanced, I get the tree that a simple stack would build.
 5. Every bracket that has no partner is pointed at by a diagnostic, and no other token is.
 6. No input hangs or crashes my program. Time is close to linear, and depth costs no call stack.
+7. A wrong bracket is repaired as README.md's recovery table says, and never spoils a balanced stretch of my input.
+8. Every way of reading the tree shows me the same groups and leaves.
 
 ## Other rules
 - Recovery looks ahead, so an edit late in the input can change how an earlier mistake is repaired.
