@@ -1,0 +1,61 @@
+#!/bin/sh
+# Releases a program that says `must not panic`, which covers the packages that it calls. The
+# package's own `claim never panics` doesn't show that such a program can use it.
+set -eu
+
+package=$PWD
+work=$(mktemp -d)
+trap 'rm -rf "$work"' EXIT
+
+cd "$work"
+stet new app tool empty > /dev/null
+cd app
+stet add "$package" me/token_trees
+
+cat > src/main.stet <<'END'
+must not panic
+
+import me/token_trees { Role, Tree, nest }
+
+fn role_of(token: Char) -> Role<Char> {
+  match token {
+    '(' | '[' => :opens(token)
+    ')' => :closes('(')
+    ']' => :closes('[')
+    else => :ordinary
+  }
+}
+
+// This knows only the tree's type, and not the call that built it.
+fn show(tree: Tree<Char>) {
+  for node in tree.roots() {
+    if node is :leaf(at) { Console.print("root {tree.tokens[at]}") }
+  }
+
+  for group in tree.groups() {
+    Console.print("group {tree.tokens[group.open]} to {tree.tokens[group.end - 1]}")
+    for node in tree.children(group) {
+      if node is :leaf(at) { Console.print("child {tree.tokens[at]}") }
+    }
+  }
+
+  for step in tree.walk() {
+    if step is :leaf(at) { Console.print("leaf {tree.tokens[at]}") }
+  }
+}
+
+fn main() { show(nest(")(a][".char_list(), role_of)) }
+END
+
+stet release
+out/main > "$work/printed"
+diff -u - "$work/printed" <<'END'
+root )
+group ( to ]
+child a
+child ]
+group [ to [
+leaf )
+leaf a
+leaf ]
+END
