@@ -4,6 +4,8 @@
 
 pub module
 
+must not panic
+
 import ./balance { is_balanced, is_simple_pair, simple_stack }
 import ./recovery {
   follows_table, keeps_balanced_stretches, table_ignores_names, table_keeps_stretches,

@@ -9,7 +9,7 @@ const n = 1_000_000
 
 // A positive number opens a kind, and its negative closes that kind.
 fn role_of(token: Int) -> Role<Int> {
-  if token > 0 { :opens(token) } else if token < 0 { :closes(-token) } else { :ordinary }
+  if token > 0 { :opens(-token) } else if token < 0 { :closes(token) } else { :ordinary }
 }
 
 fn repeated(token: Int) -> List<Int> { List.filled(n, token) }
