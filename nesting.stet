@@ -146,6 +146,9 @@ fn Builder.add_closer(edit self, kind: Size, supply: Supply) {
 fn Builder.is_short_of_closers(self, kind: Size, supply: Supply) -> Bool {
   proved require kind < @open_counts.size and supply.is_at(@roles, @links.size + 1)
 
+  // The supply is only known to have the kinds that are in the input.
+  proved require any role in @roles { role == :opens(kind) or role == :closes(kind) }
+
   claim result
     == (open_count(@roles, @openers(), kind) > spare_closers(@roles, kind, @links.size + 1))
 
@@ -155,6 +158,7 @@ fn Builder.is_short_of_closers(self, kind: Size, supply: Supply) -> Bool {
 
 // Until something ends it, a group is unclosed and runs to the end of the input.
 fn Builder.open_group(edit self, kind: Size) {
+  require kind < @open_counts.size
   proved require @roles.get(@links.size) == :opens(kind)
 
   @stack.push(Open { at: @links.size, kind })

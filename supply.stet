@@ -54,6 +54,14 @@ pub fn Supply.new(input: Numbered) -> Supply {
 }
 
 // Moves past the bracket at a position. Call it for every bracket, in order.
-pub fn Supply.pass(edit self, at: Size, kind: Size) { @spare[kind] = @spare_after[at] }
+pub fn Supply.pass(edit self, at: Size, kind: Size) {
+  require at < @spare_after.size, kind < @spare.size
 
-pub fn Supply.closers_left(self, kind: Size) -> Size { @spare[kind] }
+  @spare[kind] = @spare_after[at]
+}
+
+pub fn Supply.closers_left(self, kind: Size) -> Size {
+  require kind < @spare.size
+
+  @spare[kind]
+}
