@@ -42,6 +42,14 @@ fn show(tree: Tree<Char>) {
   for step in tree.walk() {
     if step is :leaf(at) { Console.print("leaf {tree.tokens[at]}") }
   }
+
+  for diagnostic in tree.diagnostics {
+    Console.print(match diagnostic {
+      :unclosed(open) => "unclosed {tree.tokens[open]}"
+      :stray(close) => "stray {tree.tokens[close]}"
+      :mismatched(open, close) => "mismatched {tree.tokens[open]} and {tree.tokens[close]}"
+    })
+  }
 }
 
 fn main() { show(nest(")(a][".char_list(), role_of)) }
@@ -58,4 +66,7 @@ group [ to [
 leaf )
 leaf a
 leaf ]
+stray )
+mismatched ( and ]
+unclosed [
 END
