@@ -95,6 +95,7 @@ pub type Tree<Token: Any> {
   links: List<Link>,
 }
   claim @links.size == @tokens.size and is_well_nested(@links, @links.size)
+  claim every diagnostic in @diagnostics { diagnostic.is_true_of(@links) }
 
 // Builds the tree. It calls `role_of` once for each token, in order.
 pub fn nest<Token: Any, Kind: Key>(
@@ -132,7 +133,6 @@ pub fn nest<Token: Any, Kind: Key>(
       == (role is not :ordinary and not result.has_partner(at))
   }
 
-  claim every diagnostic in result.diagnostics { diagnostic.is_true_of(result.links) }
   claim is_in_order(result.diagnostics) and has_no_repeats(result.diagnostics)
 
   numbered = roles.number(tokens, role_of)
