@@ -52,7 +52,8 @@ pub fn read_level(tree: Tree<Role<Int>>, position: Int) {
 }
 
 // Flattening a tree by walking it meets every position once, in order, and leaves each group that
-// it enters, innermost first. The walk agrees with `group_at` on what's a group and what's a leaf.
+// it enters, innermost first and just after its last token. The walk agrees with `group_at` on
+// what's a group and what's a leaf.
 pub fn walked_positions(tree: Tree<Role<Int>>) -> List<Int> {
   claim result == range_list(0, tree.tokens.size)
   claim never panics
@@ -77,6 +78,7 @@ pub fn walked_positions(tree: Tree<Role<Int>>) -> List<Int> {
       :leave(group) => {
         if entered.pop() != group { panic("a group was left out of turn") }
         if group.close() is some(at) { positions.push(at) }
+        if positions.size != group.end { panic("a group was left too early or too late") }
       }
     }
   }
