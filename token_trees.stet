@@ -271,7 +271,7 @@ pub Nodes is Iterator {
     claim match result {
       some(:leaf(at)) => at == old @at and @at == at + 1 and is_leaf(@links, at)
       some(:group(group)) => group.open == old @at and @at == group.end and group.is_in(@links)
-      none => old @at == @stop
+      none => old @at == @stop and @at == @stop
     }
 
     at = @at
@@ -319,7 +319,7 @@ pub Walk is Iterator {
     claim match result {
       some(:enter(group) | :leave(group)) => group.is_in(@links)
       some(:leaf(at)) => is_leaf(@links, at)
-      none => true
+      none => @at == @links.size and @inside.is_empty()
     }
 
     at = @at

@@ -16,6 +16,13 @@ test "children leave out their group's brackets" {
   expect tree.children(inner).list() == [:leaf(3)]
 }
 
+test "a level that has ended stays ended" {
+  tree = tree_of("a(b")
+  var nodes = if each(true, false) { tree.roots() } else { tree.children(try tree.group_at(1)) }
+  while nodes.next() is not none {}
+  expect nodes.next() is none
+}
+
 fn is_refused(tree: Tree<Char>, group: Group) -> Bool {
   sim.allow_panics(1)
   _ = tasks.isolated(() => tree.children(group).count()) catch _ {

@@ -17,3 +17,10 @@ test "a walk meets every token once, in order" (symbols: List<Symbol>) {
   text = text_of(symbols)
   expect walked_outline(tree_of(text)).replace(`{`, "").replace(`}`, "").replace("?", "") == text
 }
+
+test "a walk that has ended stays ended" {
+  tree = tree_of(each("", "a()", "a(b"))
+  var walk = tree.walk()
+  while walk.next() is not none {}
+  expect walk.next() is none
+}
