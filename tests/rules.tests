@@ -86,23 +86,44 @@ fn balanced_texts() -> List<Text> {
   (all_texts("()[]<>", 6) + all_texts("()[]", 8)).filter(text => simple_pairs(text) is not none)
 }
 
-test "one bracket that's added, removed or of the wrong kind gives one diagnostic" {
-  for text in balanced_texts() {
-    for at in 0..=text.size {
-      for added in "()[]<>".chars {
-        expect tree_of("{text[..at]}{added}{text[at..]}").diagnostics.size == 1
-      }
-    }
+// Makes balanced text from any symbols: every closer stands for the one that's due.
+fn balanced_text_of(symbols: [Symbol]) -> Text {
+  var text = "", due = List<Char>()
+  for byte in text_of(symbols).bytes {
+    if openers.find(byte) is some(kind) { due.push(Char(closers[kind])) }
+    text.push_char(if closers.has(byte) { due.pop() else 'a' } else { Char(byte) })
+  }
 
-    for at, byte in text.bytes {
-      expect tree_of("{text[..at]}{text[at + 1..]}").diagnostics.size == 1
-      for other in (if openers.has(byte) { openers } else { closers }).bytes {
-        if other == byte { continue }
-        diagnostics = tree_of("{text[..at]}{Char(other)}{text[at + 1..]}").diagnostics
-        expect diagnostics is [:mismatched(open, close)] and (open == at or close == at)
-      }
+  while due.pop() is some(closer) { text.push_char(closer) }
+  text
+}
+
+fn check_single_mistakes(text: Str) {
+  for at in 0..=text.size {
+    for added in "()[]<>".chars {
+      expect tree_of("{text[..at]}{added}{text[at..]}").diagnostics.size == 1
     }
   }
+
+  for at, byte in text.bytes {
+    if byte == 'a' { continue }
+    expect tree_of("{text[..at]}{text[at + 1..]}").diagnostics.size == 1
+    for other in (if openers.has(byte) { openers } else { closers }).bytes {
+      if other == byte { continue }
+      diagnostics = tree_of("{text[..at]}{Char(other)}{text[at + 1..]}").diagnostics
+      expect diagnostics is [:mismatched(open, close)] and (open == at or close == at)
+    }
+  }
+}
+
+test "one bracket that's added, removed or of the wrong kind gives one diagnostic" {
+  for text in balanced_texts() { check_single_mistakes(text) }
+}
+
+type Symbols = List<Symbol> where it.size <= 80
+
+test "one mistake in longer input gives one diagnostic too" (symbols: Symbols) {
+  check_single_mistakes(balanced_text_of(symbols))
 }
 
 test "cutting off either end of balanced input keeps every pair that's left" {
