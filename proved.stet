@@ -86,3 +86,19 @@ pub fn walked_positions(tree: Tree<Role<Int>>) -> List<Int> {
   if not entered.is_empty() { panic("a group was never left") }
   positions
 }
+
+// `nest` asks about each token once, in order. This `role_of` keeps state, so `nest`'s own claims
+// don't cover it.
+pub fn asked_tokens(tokens: List<Role<Int>>) -> List<Role<Int>> {
+  claim result == tokens
+  claim never panics
+  claim terminates
+
+  var asked = List<Role<Int>>()
+  _ = nest(tokens, token => {
+    asked.push(token)
+    token
+  })
+
+  asked
+}
