@@ -20,6 +20,11 @@ test "input that's cut off later doesn't change a repair" {
   expect outline(tree_of("([)])((")) == `{({[)]})}{({(?}?}`
 }
 
+test "in input that's cut off, an extra closer is taken for a mistyped one" {
+  expect outline(tree_of("([a>b])")) == `{({[a>b]})}`
+  expect outline(tree_of("([a>b")) == `{({[a>?}b?}`
+}
+
 test "of two groups that cross, the outer one is kept" {
   tree = tree_of("([)]")
   expect outline(tree) == `{({[?})}]`
