@@ -173,6 +173,7 @@ fn Builder.end_group(edit self, ending: Ending) {
     and (ending == :closed) == (open.kind == kind)
 
   claim @openers() == popped((old self).openers())
+  claim @stack.size == old @stack.size - 1
   claim @roles == old @roles and @open_counts.size == old @open_counts.size
   claim @links.size == old @links.size + if ending == :unclosed { 0 } else { 1 }
   claim if follows_table(old @links, @roles) {
