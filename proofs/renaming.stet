@@ -66,6 +66,7 @@ proof fn shortage_ignores_names<A: Key, B: Key>(
   claim is_short(before, stack, before[bracket], at) == is_short(after, stack, after[bracket], at)
 
   if before[bracket] is :opens(a) | :closes(a) and after[bracket] is :opens(b) | :closes(b) {
+    // A bracket is of this kind under one name exactly if it is under the other.
     prove every i in 0..before.size {
       (before[i] is :opens(kind) | :closes(kind) and kind == a)
         == (after[i] is :opens(other) | :closes(other) and other == b)
