@@ -1,19 +1,23 @@
 # Notes
 
 ## Open questions
-- **What does a mismatched bracket do to the tree?** SPEC.md names the diagnostic, but gives only two repairs: a closer is noted as missing, or stays as a leaf. So in `( a ]` both are used. The group ends after the `]`, which is its last leaf, and it has no closer. There is one diagnostic, which points at both brackets.
-- **In input that's cut off, should an extra closer end a group?** Today it does. In `( [ a > b`, the `>` is taken for a mistyped `]`, so `b` falls outside the `[`. That suits half-typed source. But in a truncated trace that has also lost a begin marker, it ends a call that's still running. SPEC.md leaves the rule to the builder. The alternative is an option that turns mismatches off, so that the `>` is stray.
+- **What's left of `} else {` when its `}` is deleted?** Rule 10 takes it that `else` now starts the line, at the same indentation. If an editor counts the space that's left, the line is indented one more, and the `{` after `else` is blamed in place of the one before it.
 
 ## Rules that must always hold
+These hold with or without indentation, however wrong it is.
+
 1. No token is lost, repeated or moved. Flattening the tree gives back exactly my input.
 2. The tree is well nested, whatever my brackets are. Groups never overlap, and a group's closer is always of its opener's kind.
 3. I get no diagnostics exactly when my input is balanced.
 4. If my input is balanced, I get the tree that a simple stack would build.
 5. Every bracket that has no partner is pointed at by a diagnostic, and no other token is.
 6. No input hangs or crashes my program. Time is close to linear, and depth costs no call stack.
-7. A wrong bracket is repaired as README.md's recovery table says, and never spoils a balanced stretch of my input.
+7. A wrong bracket is repaired as README.md's recovery table says. With indentation, its two rules for a closer that starts a line come first. A repair never spoils a balanced stretch of my input, so long as each closer in it that starts a line is indented as its group is.
 8. Every way of reading the tree shows me the same groups and leaves.
 9. My program can be released with `must not panic` at its top, and can look up the token at any position that the tree gives it.
+10. However many line-starting closers I delete from tidy source, and nest by indentation, every other bracket keeps its partner, and just the openers that lost theirs are reported. Balanced source is tidy if every group that spans lines has a closer that starts a line, indented as the group is, with each line between indented more.
+11. An unclosed group ends just before the first line that's indented no more than it is, unless that would cut through a closed or mismatched group inside it. This changes no pairing and no diagnostic.
+12. If no token starts a line, I get exactly the tree that I get without indentation.
 
 ## Other rules
 - Recovery looks ahead, so an edit late in the input can change how an earlier mistake is repaired.
