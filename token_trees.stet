@@ -11,12 +11,17 @@ import ./recovery {
   follows_table, keeps_balanced_stretches, table_ignores_names, table_keeps_stretches,
 }
 import ./shape { Link, is_fault, is_never_cut_early, is_well_nested, suits_roles }
+import ./dedents
+import ./lines
 import ./nesting
 import ./roles
 
 // What a token does: `:opens(kind)`, `:closes(kind)` or `:ordinary`. A closer fits an opener if
 // their kinds are equal.
 pub type Role<Kind: Any> = roles.Role<Kind>
+
+// How far a line is indented, in any unit.
+pub type Indentation = lines.Indentation
 
 // How a group ends:
 // - `:closed`: its last token is a closer of its own kind.
@@ -145,6 +150,21 @@ pub fn nest<Token: Any, Kind: Key>(
   links = nesting.link(numbered)
   proof table_ignores_names(links, given, numbered.roles)
   proof table_keeps_stretches(links, given)
+  Tree { tokens, diagnostics: diagnose(links), links }
+}
+
+// Builds the tree as `nest` does, but lets the indentation guide the repairs. `indentation_of`
+// returns the indentation of the line that a token starts, or none if it doesn't start one. Each
+// function is called once for each token, in order.
+pub fn nest_by_indentation<Token: Any, Kind: Key>(
+  take tokens: List<Token>,
+  role_of: fn(Token) -> Role<Kind>,
+  indentation_of: fn(Token) -> Indentation?,
+) -> Tree<Token> {
+  numbered = roles.number(tokens, role_of)
+  starts = tokens.map(indentation_of)
+  var links = nesting.link(numbered)
+  dedents.end_unclosed_groups(edit links, starts)
   Tree { tokens, diagnostics: diagnose(links), links }
 }
 

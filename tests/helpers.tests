@@ -1,18 +1,52 @@
 // The tests write their input as text, in which each character is a token.
 
-import token_trees { Group, Nodes, Role, Tree, nest }
+import token_trees { Group, Indentation, Nodes, Role, Tree, nest, nest_by_indentation }
 
 pub fn char_role(token: Char) -> Role<Char> {
   match token {
-    '(' | '[' | '<' => :opens(token)
+    '(' | '[' | '<' | '{' => :opens(token)
     ')' => :closes('(')
     ']' => :closes('[')
     '>' => :closes('<')
+    '}' => :closes('{')
     else => :ordinary
   }
 }
 
 pub fn tree_of(text: Str) -> Tree<Char> { nest(text.char_list(), char_role) }
+
+// A token, with the indentation of the line that it starts.
+pub data Piece { char: Char, start: Indentation? }
+
+// Reads source such as `0: f ( / 2: a / 0: )`, where each line begins with its indentation.
+pub fn pieces_of(source: Str) -> List<Piece> {
+  var pieces = List<Piece>(), start: Indentation? = none
+  for word in source.words() {
+    if word.strip_suffix(":") is some(number) {
+      start = number.to_int()
+    } else if word != "/" {
+      pieces.push(Piece { char: word.char_list()[0], start: start.take() })
+    }
+  }
+
+  pieces
+}
+
+// Writes pieces as `pieces_of` reads them, so that a failure can show its input.
+pub fn source_of(pieces: [Piece]) -> Text {
+  words = pieces.map(piece => {
+    if piece.start is some(start) { "/ {start}: {piece.char}" } else { "{piece.char}" }
+  })
+
+  words.join(" ")
+}
+
+pub fn indented_tree_of(pieces: [Piece]) -> Tree<Char> {
+  var starts = pieces.map(piece => piece.start).reversed()
+  nest_by_indentation(pieces.map(piece => piece.char), char_role, _ => {
+    starts.pop() else panic("asked too often")
+  })
+}
 
 // Writes out a tree with braces around each group, and a ? for each missing closer.
 pub fn outline(tree: Tree<Char>) -> Text { outline_of(tree, tree.roots()) }

@@ -1,0 +1,71 @@
+import token_trees { Tree, nest_by_indentation }
+import ./helpers { Symbol, char_role, indented_tree_of, pieces_of, text_of, tree_of }
+
+fn nested(source: Str) -> Tree<Char> { indented_tree_of(pieces_of(source)) }
+
+fn spans(tree: Tree<Char>) -> Text {
+  tree.groups().map(group => "{group.open}..{group.end} {group.ending}").join(", ")
+}
+
+test "an unclosed group doesn't swallow the function below it" {
+  tree = nested(`0: f { / 2: a / 0: g { / 2: b / 0: }`)
+  expect tree.roots().list()
+    == [:leaf(0), :group(try tree.group_at(1)), :leaf(3), :group(try tree.group_at(4))]
+  expect spans(tree) == "1..3 unclosed, 4..7 closed"
+  expect tree.diagnostics == [:unclosed(1)]
+}
+
+test "what follows unclosed groups belongs to the group around them" {
+  tree = nested(`0: { / 2: f ( [ a / 2: b / 0: }`)
+  expect spans(tree) == "0..7 closed, 2..5 unclosed, 3..5 unclosed"
+  expect tree.children(try tree.group_at(0)).has(:leaf(5))
+  expect tree.diagnostics == [:unclosed(2), :unclosed(3)]
+}
+
+test "an unclosed group's end doesn't cut through a closed or mismatched group" {
+  expect spans(nested(`2: ( [ / 0: a / 0: ] b / 2: c`)) == "0..5 unclosed, 1..4 closed"
+  expect spans(nested(`2: ( [ / 0: a / 0: > b / 2: c`)) == "0..5 unclosed, 1..4 mismatched"
+}
+
+test "an unclosed group ends with the one around it, even if it's indented less" {
+  expect spans(nested(`4: ( [ / 0: ] < / 2: a`)) == "0..4 unclosed, 1..3 closed, 3..4 unclosed"
+}
+
+test "an unclosed group inside a closed one goes by its own indentation" {
+  expect spans(nested(`4: ( [ / 0: < / 2: a / 0: b ] / 4: c`))
+    == "0..6 unclosed, 1..6 closed, 2..4 unclosed"
+}
+
+test "with no such line, an unclosed group ends at an outer closer or the end of the input" {
+  expect spans(nested(`0: [ ( / 2: a ] b / 0: c`)) == "0..4 closed, 1..3 unclosed"
+  expect spans(nested(`0: ( / 2: a / 1: b`)) == "0..3 unclosed"
+}
+
+test "tokens before the first line's start are indented 0" {
+  expect spans(nested(`( / 1: a / 0: b`)) == "0..2 unclosed"
+}
+
+test "if no token starts a line, the tree is the one that nest gives" (symbols: List<Symbol>) {
+  text = text_of(symbols)
+  tree = nest_by_indentation(text.char_list(), char_role, _ => none)
+  expected = tree_of(text)
+  expect tree.walk().list() == expected.walk().list() and tree.diagnostics == expected.diagnostics
+}
+
+test "each function is asked about each token once, in order" (symbols: List<Symbol>) {
+  var roles_asked = List<Int>(), starts_asked = List<Int>()
+  positions = List.filled_by(symbols.size, at => at)
+  _ = nest_by_indentation(
+    positions,
+    at => {
+      roles_asked.push(at)
+      char_role(symbols[at].char)
+    },
+    at => {
+      starts_asked.push(at)
+      if at % 2 == 0 { at % 3 } else { none }
+    },
+  )
+
+  expect roles_asked == positions and starts_asked == positions
+}
