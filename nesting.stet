@@ -1,6 +1,8 @@
 // Works out the shape of the tree from the tokens' roles.
 
 import ./balance { is_balanced, is_simple_pair, simple_stack }
+import ./lines { Indentation }
+import ./margins { Margin, Margins }
 import ./recovery {
   follows_table, is_by_table, open_count, open_groups, popped, spare_closers, unwound,
 }
@@ -90,6 +92,73 @@ pub fn link(input: Numbered) -> List<Link> {
   }
 
   builder.links
+}
+
+// Pairs the brackets as `link` does, apart from the closers that start a line. It's a loop of its
+// own so that nesting without indentation doesn't pay for the margins.
+pub fn link_by_indentation(input: Numbered, starts: [Indentation?]) -> List<Link> {
+  require starts.size == input.roles.size
+
+  var supply = Supply(input), margins = Margins(input.kind_count), indentation: Indentation = 0
+  var builder = Builder { roles: input.roles, open_counts: List.filled(input.kind_count, 0) }
+  for at, role in input.roles {
+    indentation = starts[at] else indentation
+    match role {
+      :ordinary => builder.links.push(:ordinary)
+      :opens(kind) => {
+        supply.pass(at, kind)
+        builder.open_group(kind)
+        margins.push(Margin { kind, indentation })
+      }
+      :closes(kind) => {
+        supply.pass(at, kind)
+        if starts[at] is none {
+          builder.add_closer(kind, supply)
+        } else {
+          builder.add_leading_closer(Margin { kind, indentation }, supply, margins)
+        }
+
+        margins.truncate(builder.stack.size)
+      }
+    }
+  }
+
+  builder.links
+}
+
+// For a closer that starts a line, two rules come before the recovery table.
+fn Builder.add_leading_closer(edit self, closer: Margin, supply: Supply, margins: Margins) {
+  if lined_up_depth(closer, supply, margins) is some(depth) {
+    @close_group_at(depth)
+  } else if is_too_deep(closer, margins) and not @is_short_of_closers(closer.kind, supply) {
+    @links.push(:stray)
+  } else {
+    @add_closer(closer.kind, supply)
+  }
+}
+
+// Returns the depth of the outer group that a closer lines up with, if it may close that group.
+fn lined_up_depth(closer: Margin, supply: Supply, margins: Margins) -> Size? {
+  nearest = try margins.nearest_of(closer.kind)
+  if margins.groups[nearest].margin.indentation <= closer.indentation { return none }
+  depth = try margins.nearest_at(closer)
+
+  // Each later closer must still have a group to close. This is what keeps balanced input right,
+  // however it's indented.
+  if margins.groups[depth].rank >= supply.closers_left(closer.kind) { depth } else { none }
+}
+
+// Whether the innermost group is of a closer's kind, but is indented less.
+fn is_too_deep(closer: Margin, margins: Margins) -> Bool {
+  margins.groups.last() is some(innermost)
+    and innermost.margin.kind == closer.kind
+    and innermost.margin.indentation < closer.indentation
+}
+
+// Closes the group at a depth with the next token, and leaves the groups inside it unclosed.
+fn Builder.close_group_at(edit self, depth: Size) {
+  while @stack.size > depth + 1 { @end_group(:unclosed) }
+  @end_group(:closed)
 }
 
 // This is the recovery rule. A closer that doesn't fit the innermost group may cut it short only if

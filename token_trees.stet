@@ -163,7 +163,7 @@ pub fn nest_by_indentation<Token: Any, Kind: Key>(
 ) -> Tree<Token> {
   numbered = roles.number(tokens, role_of)
   starts = tokens.map(indentation_of)
-  var links = nesting.link(numbered)
+  var links = nesting.link_by_indentation(numbered, starts)
   dedents.end_unclosed_groups(edit links, starts)
   Tree { tokens, diagnostics: diagnose(links), links }
 }

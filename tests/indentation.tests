@@ -7,6 +7,57 @@ fn spans(tree: Tree<Char>) -> Text {
   tree.groups().map(group => "{group.open}..{group.end} {group.ending}").join(", ")
 }
 
+test "a closer closes the outer group that it lines up with" {
+  tree = nested(`0: { / 2: { / 4: a / 2: b / 0: }`)
+  expect spans(tree) == "0..5 closed, 1..3 unclosed"
+  expect tree.children(try tree.group_at(0)).has(:leaf(3))
+  expect tree.diagnostics == [:unclosed(1)]
+  expect tree_of(`{{ab}`).diagnostics == [:unclosed(0)]
+}
+
+test "of two outer groups that a closer lines up with, it closes the nearer" {
+  expect spans(nested(`0: { / 0: { / 2: { / 0: }`)) == "0..1 unclosed, 1..4 closed, 2..3 unclosed"
+}
+
+test "a closer that's too deep is stray" {
+  tree = nested(`0: { / 2: a / 2: } / 2: b / 0: }`)
+  expect spans(tree) == "0..5 closed"
+  expect tree.diagnostics == [:stray(2)]
+}
+
+test "a deep closer that its group needs still closes it" {
+  expect nested(`0: { / 2: a / 2: } / 0: { / 0: }`).diagnostics.is_empty()
+}
+
+test "balanced input is paired as on a simple stack, however it's indented" {
+  tree = nested(`0: { / 4: { / 0: } / 8: }`)
+  expect spans(tree) == "0..4 closed, 1..3 closed"
+  expect tree.diagnostics.is_empty()
+}
+
+test "a closer doesn't take an outer group that a later closer needs" {
+  tree = nested(`0: { / 2: { / 4: { / 0: } / 0: }`)
+  expect spans(tree) == "0..5 closed, 1..4 unclosed, 2..4 closed"
+  expect tree.diagnostics == [:unclosed(1)]
+}
+
+test "a closer that lines up with nothing goes by the table" {
+  tree = nested(`0: { / 4: { / 2: }`)
+  expect spans(tree) == "0..3 unclosed, 1..3 closed"
+  expect tree.diagnostics == [:unclosed(0)]
+}
+
+test "a closer that doesn't start a line goes by the table" {
+  expect nested(`0: { / 2: { / 0: a }`).diagnostics == [:unclosed(0)]
+  expect nested(`0: { / 2: a } / 0: }`).diagnostics == [:stray(3)]
+}
+
+test "an indentation may be as large as any Int" {
+  most = Int.max_value()
+  expect spans(nested("{most - 1}: ( / {most}: ( / {most}: a / {most - 1}: )"))
+    == "0..4 closed, 1..2 unclosed"
+}
+
 test "an unclosed group doesn't swallow the function below it" {
   tree = nested(`0: f { / 2: a / 0: g { / 2: b / 0: }`)
   expect tree.roots().list()
