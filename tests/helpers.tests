@@ -1,5 +1,6 @@
 // The tests write their input as text, in which each character is a token.
 
+import random
 import token_trees { Group, Indentation, Nodes, Role, Tree, nest, nest_by_indentation }
 
 pub fn char_role(token: Char) -> Role<Char> {
@@ -106,4 +107,39 @@ pub fn all_texts(alphabet: Str, size: Int) -> List<Text> {
   }
 
   texts
+}
+
+// Returns every run of `size` pieces that can be made from an alphabet and some starts.
+fn all_pieces(alphabet: Str, starts: [Indentation?], size: Int) -> List<List<Piece>> {
+  if size == 0 { return [[]] }
+  var runs = List<List<Piece>>()
+  for rest in all_pieces(alphabet, starts, size - 1) {
+    for char in alphabet.chars {
+      for start in starts { runs.push(rest + [Piece { char, start }]) }
+    }
+  }
+
+  runs
+}
+
+// All short inputs, and longer random ones. There are few indentations, so that lines often line
+// up.
+pub fn indented_inputs() -> List<List<Piece>> {
+  var inputs = all_pieces("()", [none, 0, 1], 5) + all_pieces("()[]", [none, 0, 1], 4)
+  var rng = random.new(1)
+  for alphabet in ["()", "(()a", "()[]", "(([[<)]>a", "()[]<>a"] {
+    for _ in 0..4_000 {
+      inputs.push(List.filled_by(rng.below(30), _ => Piece {
+        char: Char(alphabet[rng.below(alphabet.size)]),
+        start: if rng.below(3) == 0 { none } else { rng.below(4) },
+      }))
+    }
+  }
+
+  inputs
+}
+
+// The indentation of the line that a piece is on.
+pub fn indentation_at(pieces: [Piece], at: Int) -> Int {
+  pieces[..at + 1].filter_map(piece => piece.start).last() else 0
 }

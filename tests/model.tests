@@ -1,18 +1,24 @@
-// Compares `nest` with a slow model of README.md's recovery table, which shares no code with the
-// package. The model counts the stack and reads ahead afresh for each question.
+// Compares the package with a slow model of README.md's recovery table and its rules for
+// indentation, which shares no code with it. The model counts the stack and reads ahead afresh for
+// each question.
 
-import token_trees { Diagnostic, Ending, Group, Role, nest }
-import ./helpers { Symbol, all_texts, char_role, text_of }
+import token_trees { Diagnostic, Ending, Group, Indentation, Role, nest }
+import ./helpers {
+  Piece, Symbol, all_texts, char_role, indentation_at, indented_inputs, indented_tree_of, source_of,
+  text_of,
+}
 
 type Model {
-  roles: [Role<Char>],
+  pieces: [Piece],
+  roles: List<Role<Char>>,
   stack: List<Size> = [],  // The positions of the open groups' openers.
   groups: List<Group> = [],
   diagnostics: List<Diagnostic> = [],
 }
 
-fn Model.new(roles: [Role<Char>]) -> Model {
-  var model = Model { roles }
+fn Model.new(pieces: [Piece]) -> Model {
+  roles = pieces.map(piece => char_role(piece.char))
+  var model = Model { pieces, roles }
   for at, role in roles {
     match role {
       :opens(_) => model.stack.push(at)
@@ -23,12 +29,18 @@ fn Model.new(roles: [Role<Char>]) -> Model {
 
   while not model.stack.is_empty() { model.end_group(roles.size, :unclosed) }
   model.groups.sort_by(group => group.open)
+  model.end_at_dedents()
   model.diagnostics.sort_by(diagnostic => diagnostic.position())
   model
 }
 
 fn Model.add_closer(edit self, at: Size, kind: Char) {
-  if @innermost_kind() == kind or @is_short(kind, at) {
+  if @lined_up_opener(at, kind) is some(open) {
+    while @stack.last() != open { @end_group(at, :unclosed) }
+    @end_group(at + 1, :closed)
+  } else if @is_too_deep(at, kind) {
+    @diagnostics.push(:stray(at))
+  } else if @innermost_kind() == kind or @is_short(kind, at) {
     while @innermost_kind() != kind { @end_group(at, :unclosed) }
     @end_group(at + 1, :closed)
   } else if @innermost_kind() is some(innermost) and @is_short(innermost, at) {
@@ -42,16 +54,63 @@ fn Model.innermost_kind(self) -> Char? {
   if @roles[try @stack.last()] is :opens(kind) { kind } else { none }
 }
 
+fn Model.lined_up_opener(self, at: Size, kind: Char) -> Size? {
+  indentation = try @pieces[at].start
+  of_kind = @stack.filter(open => @roles[open] == :opens(kind))
+  if indentation_at(@pieces, try of_kind.last()) <= indentation { return none }
+  target = try of_kind.last_where(open => indentation_at(@pieces, open) == indentation)
+  if of_kind.count(open => open < target) >= @untaken_closers(kind, at) { target } else { none }
+}
+
+fn Model.is_too_deep(self, at: Size, kind: Char) -> Bool {
+  @pieces[at].start is some(indentation)
+    and @stack.last() is some(open)
+    and @roles[open] == :opens(kind)
+    and indentation_at(@pieces, open) < indentation
+    and not @is_short(kind, at)
+}
+
 fn Model.is_short(self, kind: Char, closer: Size) -> Bool {
-  var waiting = @stack.count(open => @roles[open] == :opens(kind)), opened_later = 0
+  @stack.count(open => @roles[open] == :opens(kind)) > @untaken_closers(kind, closer)
+}
+
+// Counts the closers of a kind after this one that no later opener takes.
+fn Model.untaken_closers(self, kind: Char, closer: Size) -> Int {
+  var untaken = 0, opened_later = 0
   for role in @roles[closer + 1..] {
     if role == :opens(kind) { opened_later += 1 }
     if role == :closes(kind) {
-      if opened_later > 0 { opened_later -= 1 } else { waiting -= 1 }
+      if opened_later > 0 { opened_later -= 1 } else { untaken += 1 }
     }
   }
 
-  waiting > 0
+  untaken
+}
+
+// The groups are in order, so each one comes after those around it.
+fn Model.end_at_dedents(edit self) {
+  for index in 0..@groups.size {
+    group = @groups[index]
+    if group.ending != :unclosed { continue }
+    end = @first_dedent(group) else continue
+    for edit inner in @groups {
+      if group.open <= inner.open < end < inner.end { inner.end = end }
+    }
+  }
+}
+
+fn Model.first_dedent(self, group: Group) -> Size? {
+  for at in group.open + 1..group.end {
+    if @pieces[at].start is some(indentation)
+        and indentation <= indentation_at(@pieces, group.open)
+        and not @groups.any(
+          inner => inner.ending != :unclosed and group.open < inner.open < at < inner.end
+        ) {
+      return at
+    }
+  }
+
+  none
 }
 
 fn Model.end_group(edit self, end: Size, ending: Ending) {
@@ -65,9 +124,9 @@ fn Model.end_group(edit self, end: Size, ending: Ending) {
 }
 
 fn check_against_model(text: Str) {
-  roles = text.char_list().map(char_role)
+  pieces = text.char_list().map(char => Piece { char, start: none })
   tree = nest(text.char_list(), char_role)
-  model = Model(roles)
+  model = Model(pieces)
 
   // The text is on both sides so that a failure shows it.
   expect (text, tree.groups(), tree.diagnostics) == (text, model.groups, model.diagnostics)
@@ -98,4 +157,21 @@ test "a deep kind with just too few closers, or just enough, is repaired as the 
       }
     }
   }
+}
+
+fn check_indented_against_model(pieces: [Piece]) {
+  tree = indented_tree_of(pieces)
+  model = Model(pieces)
+  source = source_of(pieces)
+  expect (source, tree.groups(), tree.diagnostics) == (source, model.groups, model.diagnostics)
+}
+
+test "short and random indented input is repaired as the rules say" {
+  for pieces in indented_inputs() { check_indented_against_model(pieces) }
+}
+
+test "input with any indentation is repaired as the rules say" (
+  tokens: List<(Symbol, Indentation?)>,
+) {
+  check_indented_against_model(tokens.map(((symbol, start)) => Piece { char: symbol.char, start }))
 }

@@ -1,7 +1,10 @@
 // Checks the rules in NOTES.md against a simple stack, which shares no code with the package.
 
 import token_trees { Nodes, Tree }
-import ./helpers { Symbol, all_texts, text_of, tree_of }
+import ./helpers {
+  Piece, Symbol, all_texts, indentation_at, indented_inputs, indented_tree_of, outline, text_of,
+  tree_of, walked_outline,
+}
 
 const openers = "([<"
 const closers = ")]>"
@@ -42,8 +45,9 @@ fn positions_under(tree: Tree<Char>, nodes: Nodes) -> List<Int> {
   positions
 }
 
-fn check_rules(text: Str) {
-  tree = tree_of(text)
+fn check_rules(text: Str) { check_tree(text, tree_of(text)) }
+
+fn check_tree(text: Str, tree: Tree<Char>) {
   expect positions_under(tree, tree.roots()) == List.filled_by(text.size, at => at)
 
   var pairs = List<(Int, Int)>(), accounted = List<Int>()
@@ -80,6 +84,35 @@ test "the rules hold for generated input" (symbols: List<Symbol>) { check_rules(
 
 test "the rules hold for every short input" {
   for text in all_texts("()[]<>a", 5) + all_texts("()[]", 7) { check_rules(text) }
+}
+
+fn chars_of(pieces: [Piece]) -> Text { pieces.map(piece => "{piece.char}").join("") }
+
+test "the rules hold however wrong the indentation is" {
+  for pieces in indented_inputs() {
+    tree = indented_tree_of(pieces)
+    check_tree(chars_of(pieces), tree)
+    expect walked_outline(tree) == outline(tree)
+  }
+}
+
+test "a balanced stretch is kept if its closers that start a line are indented as their groups" {
+  for pieces in indented_inputs() {
+    tree = indented_tree_of(pieces)
+    text = chars_of(pieces)
+    for start in 0..text.size {
+      for end in start + 2..=text.size {
+        pairs = (simple_pairs(text[start..end]) else continue).map(
+          ((open, close)) => (start + open, start + close)
+        )
+        if pairs.all(((open, close)) => {
+          pieces[close].start is none or pieces[close].start == indentation_at(pieces, open)
+        }) {
+          expect pairs.all(((open, close)) => tree.group_at(open)?.close() == close)
+        }
+      }
+    }
+  }
 }
 
 fn balanced_texts() -> List<Text> {
@@ -124,6 +157,20 @@ type Symbols = List<Symbol> where it.size <= 80
 
 test "one mistake in longer input gives one diagnostic too" (symbols: Symbols) {
   check_single_mistakes(balanced_text_of(symbols))
+}
+
+type Shallow = Int where 0 <= it <= 3
+
+test "balanced input gets the simple stack's tree, however it's indented" (
+  tokens: List<(Symbol, Shallow?)>,
+) {
+  text = balanced_text_of(tokens.map(token => token.0))
+  pieces = List.filled_by(text.size, at => Piece {
+    char: Char(text[at]),
+    start: tokens[at % tokens.size].1,
+  })
+
+  check_tree(text, indented_tree_of(pieces))
 }
 
 test "cutting off either end of balanced input keeps every pair that's left" {
