@@ -3,7 +3,7 @@
 // would take many minutes.
 
 import tasks
-import token_trees { Group, Nodes, Role, Tree, nest }
+import token_trees { Diagnostic, Group, Indentation, Nodes, Role, Tree, nest, nest_by_indentation }
 
 const n = 1_000_000
 
@@ -85,8 +85,7 @@ fn is_first_root_steady(tree: Tree<Int>) -> Bool {
   every _ in 0..n { tree.roots().first() == first }
 }
 
-fn check_calls(tokens: List<Int>, diagnostics: Int, depth: Int) {
-  tree = nest(tokens, role_of)
+fn check_calls(take tree: Tree<Int>, tokens: List<Int>, diagnostics: Int, depth: Int) {
   if tree.diagnostics.size != diagnostics { panic("there are {tree.diagnostics.size} diagnostics") }
 
   walked = by_walking(tree)
@@ -101,14 +100,105 @@ fn check_calls(tokens: List<Int>, diagnostics: Int, depth: Int) {
 }
 
 // The limit stops quadratic work, which would otherwise hold up the tests for hours.
-fn check(name: Str, tokens: List<Int>, diagnostics: Int, depth: Int) {
+fn timed(name: Str, limit: Duration, work: fn()) {
   start = Clock.monotonic()
-  limits = tasks.Limits { cpu: :total(20s) }
-  tasks.isolated(limits, () => check_calls(tokens, diagnostics, depth)) catch stop {
+  tasks.isolated(tasks.Limits { cpu: :total(limit) }, () => work()) catch stop {
     panic("{name}: {stop}")
   }
 
-  Console.print("{name}: {tokens.size} tokens in {Clock.monotonic() - start}")
+  Console.print("{name}: {Clock.monotonic() - start}")
+}
+
+fn check(name: Str, tokens: List<Int>, diagnostics: Int, depth: Int) {
+  timed(name, 20s, () => check_calls(nest(tokens, role_of), tokens, diagnostics, depth))
+}
+
+// Nests source that has one token on each line.
+fn nest_lines(tokens: List<Int>, indentations: [Indentation]) -> Tree<Int> {
+  var line = -1
+  nest_by_indentation(tokens, role_of, _ => {
+    line += 1
+    indentations[line]
+  })
+}
+
+fn check_lines(
+  name: Str,
+  tokens: List<Int>,
+  indentations: List<Indentation>,
+  diagnostics: Int,
+  depth: Int,
+) {
+  timed(name, 20s, () => check_calls(nest_lines(tokens, indentations), tokens, diagnostics, depth))
+}
+
+// Each closer lines up with nothing, and each line could end half a million unclosed groups.
+fn check_half_closed_staircase() {
+  half = n / 2
+  tree = nest_lines(repeated(1) + List.filled(half, -1), List.filled_by(n + half, at => if at < n {
+    at + 1
+  } else {
+    0
+  }))
+
+  expected = List.filled_by(n, open => {
+    if open < half {
+      Group { open, end: n + half, ending: :unclosed }
+    } else {
+      Group { open, end: 2 * n - open, ending: :closed }
+    }
+  })
+
+  if tree.groups() != expected { panic("the groups are wrong") }
+  if tree.diagnostics != List.filled_by(half, open => Diagnostic.unclosed(open)) {
+    panic("the diagnostics are wrong")
+  }
+}
+
+fn check_indented_shapes() {
+  timed("half-closed staircase", 10s, () => check_half_closed_staircase())
+
+  rising = List<Indentation>.filled_by(n, at => at)
+  level = List<Indentation>.filled(n, 0)
+  kinds = List.filled_by(n, at => at + 1)
+  check_lines("tidy staircase", repeated(1) + repeated(-1), rising + rising.reversed(), 0, depth: n)
+  check_lines(
+    "every closer lines up far out",
+    repeated(1) + repeated(-1),
+    rising + level,
+    0,
+    depth: n,
+  )
+  check_lines(
+    "every closer is too deep",
+    [1] + repeated(-1),
+    [0] + rising.map(at => at + 1),
+    n - 1,
+    depth: 1,
+  )
+  check_lines("one closer ends a staircase", repeated(1) + [-1], rising + [0], n - 1, depth: n)
+  check_lines("each line ends a group", repeated(1), level, n, depth: 1)
+  check_lines(
+    "each line ends a step",
+    repeated(1) + repeated(0),
+    rising + rising.reversed(),
+    n,
+    depth: n,
+  )
+  check_lines(
+    "strays of a kind that's indented far out",
+    [2] + repeated(1) + repeated(-2) + repeated(-1) + [-2],
+    [1] + rising + level + level + [1],
+    n,
+    depth: n + 1,
+  )
+  check_lines(
+    "a kind for each step",
+    kinds + kinds.reversed().map(kind => -kind),
+    rising + level,
+    0,
+    depth: n,
+  )
 }
 
 fn main() {
@@ -130,4 +220,5 @@ fn main() {
   )
   check("a kind for each group", kinds + closers.reversed(), diagnostics: 0, depth: n)
   check("every pair crosses", kinds + closers, diagnostics: 2 * (n - 1), depth: n)
+  check_indented_shapes()
 }
