@@ -1,18 +1,21 @@
-// Two uses of the package: an editor folds half-typed source, and a profiler nests a trace that
-// was cut off at both ends.
+// Two uses of the package: an editor folds half-typed source by its indentation, and a profiler
+// nests a trace that was cut off at both ends.
 
-import token_trees { Role, nest }
+import token_trees { Indentation, Role, nest, nest_by_indentation }
 
 const source = `
   fn main() {
     for x in xs {
       print(x[0)
     }
+    if xs.size > 9 {
+      warn()
     save(xs]
   }
   `
 
-data Token { char: Char, line: Int }
+// Only a line's first token has one.
+data Token { char: Char, line: Int, indentation: Indentation? }
 
 fn bracket_role(token: Token) -> Role<Char> {
   match token.char {
@@ -28,13 +31,23 @@ Token is Shown {
   fn text(self) -> Text { "the {@char} on line {@line}" }
 }
 
-fn show_folds() {
+// A line's leading spaces aren't tokens, so a closer after them starts the line, and a blank line
+// ends no group.
+fn tokens_of(text: Str) -> List<Token> {
   var tokens = List<Token>()
-  for index, line in source.lines() {
-    for char in line.chars { tokens.push(Token { char, line: index + 1 }) }
+  for index, line in text.lines() {
+    code = line.trim_start()
+    var indentation: Indentation? = line.size - code.size
+    for char in code.chars {
+      tokens.push(Token { char, line: index + 1, indentation: indentation.take() })
+    }
   }
 
-  tree = nest(tokens, bracket_role)
+  tokens
+}
+
+fn show_folds() {
+  tree = nest_by_indentation(tokens_of(source), bracket_role, token => token.indentation)
   for group in tree.groups() {
     first = tree.tokens[group.open].line
     last = tree.tokens[group.end - 1].line
