@@ -162,8 +162,9 @@ fn Builder.close_group_at(edit self, depth: Size) {
 }
 
 // This is the recovery rule. A closer that doesn't fit the innermost group may cut it short only if
-// no later closer could do the job instead.
-fn Builder.add_closer(edit self, kind: Size, supply: Supply) {
+// no later closer could do the job instead. It's inline so that having a second caller doesn't slow
+// `link` down.
+inline fn Builder.add_closer(edit self, kind: Size, supply: Supply) {
   proved require @roles.get(@links.size) == :closes(kind) and kind < @open_counts.size
   proved require supply.is_at(@roles, @links.size + 1)
 

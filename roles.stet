@@ -49,7 +49,8 @@ pub fn number<Token: Any, Kind: Key>(
   Numbered { roles, kind_count: numbers.size }
 }
 
-fn number_of<Kind: Key>(edit numbers: Map<Kind, Size>, take kind: Kind) -> Size {
+// This is inline so that a program which nests both ways doesn't make either slower.
+inline fn number_of<Kind: Key>(edit numbers: Map<Kind, Size>, take kind: Kind) -> Size {
   if numbers.get(kind) is some(known) { return known }
   fresh = numbers.size
   numbers.put(kind, fresh)
