@@ -1,12 +1,17 @@
 // Works out the shape of the tree from the tokens' roles.
 
 import ./balance { is_balanced, is_simple_pair, simple_stack }
-import ./lines { Indentation }
+import ./indent_rules {
+  after_guided_closer, follows_indentation, guided_groups, is_guided_link, lined_up,
+  rules_spare_balanced_input,
+}
+import ./lines { Indentation, indentation_at }
 import ./margins { Margin, Margins }
 import ./recovery {
-  follows_table, is_by_table, open_count, open_groups, popped, spare_closers, unwound,
+  after_closer, follows_table, is_table_link, open_count, open_groups, popped, spare_closers,
+  unwound,
 }
-import ./roles { Numbered, Role }
+import ./roles { Numbered, Role, fits }
 import ./shape { Ending, Link, is_fault, is_never_cut_early, is_well_nested, suits_roles }
 import ./supply { Supply }
 
@@ -59,6 +64,28 @@ spec fn Builder.follows_recovery(self) -> Bool {
   @openers() == open_groups(@roles, @links.size) and follows_table(@links, @roles)
 }
 
+// Indentation may call for a repair before a simple stack would give up, but never in balanced
+// input.
+spec fn Builder.follows_simple_stack_if_balanced(self) -> Bool {
+  @follows_simple_stack() or (@repairs() > 0 and not is_balanced(@roles))
+}
+
+// Whether the margins are those of the open groups.
+spec fn Builder.has_margins(self, margins: Margins, starts: [Indentation?]) -> Bool {
+  margins.kind_count() == @open_counts.size
+    and margins.groups.size == @stack.size
+    and every depth, open in @stack {
+      margins.groups[depth].margin.kind == open.kind
+        and margins.groups[depth].margin.indentation == indentation_at(starts, open.at)
+    }
+}
+
+// Whether the links have only grown, apart from the openers'.
+spec fn keeps_closers(before: [Link], after: [Link]) -> Bool {
+  before.size <= after.size
+    and every at, link in before { after[at] == link or after[at] is :opener(_, _) }
+}
+
 pub fn link(input: Numbered) -> List<Link> {
   claim result.size == input.roles.size and is_well_nested(result, result.size)
   claim suits_roles(result, input.roles) and follows_table(result, input.roles)
@@ -97,11 +124,30 @@ pub fn link(input: Numbered) -> List<Link> {
 // Pairs the brackets as `link` does, apart from the closers that start a line. It's a loop of its
 // own so that nesting without indentation doesn't pay for the margins.
 pub fn link_by_indentation(input: Numbered, starts: [Indentation?]) -> List<Link> {
-  require starts.size == input.roles.size
+  proved require starts.size == input.roles.size
+
+  claim result.size == input.roles.size and is_well_nested(result, result.size)
+  claim suits_roles(result, input.roles) and follows_indentation(result, input.roles, starts)
+  claim is_never_cut_early(result, result.size)
+  claim result.any(link => is_fault(link)) == not is_balanced(input.roles)
+  claim if is_balanced(input.roles) {
+    every at, link in result {
+      if link is :closer(open) { is_simple_pair(input.roles, open, at) }
+    }
+  }
 
   var supply = Supply(input), margins = Margins(input.kind_count), indentation: Indentation = 0
   var builder = Builder { roles: input.roles, open_counts: List.filled(input.kind_count, 0) }
   for at, role in input.roles {
+    invariant builder.roles == input.roles and builder.links.size == at
+    invariant builder.open_counts.size == input.kind_count
+    invariant builder.follows_simple_stack_if_balanced()
+    invariant is_never_cut_early(builder.links, input.roles.size)
+    invariant supply.is_at(input.roles, at)
+    invariant indentation == indentation_at(starts, at - 1) and builder.has_margins(margins, starts)
+    invariant builder.openers() == guided_groups(input.roles, starts, at)
+    invariant follows_indentation(builder.links, input.roles, starts)
+
     indentation = starts[at] else indentation
     match role {
       :ordinary => builder.links.push(:ordinary)
@@ -115,7 +161,12 @@ pub fn link_by_indentation(input: Numbered, starts: [Indentation?]) -> List<Link
         if starts[at] is none {
           builder.add_closer(kind, supply)
         } else {
-          builder.add_leading_closer(Margin { kind, indentation }, supply, margins)
+          builder.add_leading_closer(
+            Margin { kind, indentation },
+            supply,
+            margins,
+            proof_only(starts),
+          )
         }
 
         margins.truncate(builder.stack.size)
@@ -127,7 +178,36 @@ pub fn link_by_indentation(input: Numbered, starts: [Indentation?]) -> List<Link
 }
 
 // For a closer that starts a line, two rules come before the recovery table.
-fn Builder.add_leading_closer(edit self, closer: Margin, supply: Supply, margins: Margins) {
+fn Builder.add_leading_closer(
+  edit self,
+  closer: Margin,
+  supply: Supply,
+  margins: Margins,
+  starts: ProofOnly<[Indentation?]>,
+) {
+  proved require @roles.get(@links.size) == :closes(closer.kind) and closer.kind < @open_counts.size
+  proved require starts.size == @roles.size and starts[@links.size] == closer.indentation
+  proved require supply.is_at(@roles, @links.size + 1) and @has_margins(margins, starts)
+
+  spec at = old @links.size
+  spec before = (old self).openers()
+
+  claim @roles == old @roles and @links.size == at + 1 and keeps_closers(old @links, @links)
+  claim @open_counts.size == old @open_counts.size
+  claim @stack.size <= old @stack.size and @stack == (old @stack)[..@stack.size]
+  claim @openers() == after_guided_closer(@roles, starts, before, at)
+  claim is_guided_link(@roles, starts, before, at, @links[at])
+  claim if (old self).follows_simple_stack_if_balanced() { @follows_simple_stack_if_balanced() }
+  claim if is_never_cut_early(old @links, @roles.size) { is_never_cut_early(@links, @roles.size) }
+
+  proof if is_balanced(@roles)
+      and @follows_simple_stack()
+      and simple_stack(@roles, at) is not none {
+    prove simple_stack(@roles, at) == before
+    rules_spare_balanced_input(@roles, starts, before, at)
+  }
+
+  proof margins_agree(self, closer, supply, margins, starts)
   if lined_up_depth(closer, supply, margins) is some(depth) {
     @close_group_at(depth)
   } else if is_too_deep(closer, margins) and not @is_short_of_closers(closer.kind, supply) {
@@ -139,6 +219,8 @@ fn Builder.add_leading_closer(edit self, closer: Margin, supply: Supply, margins
 
 // Returns the depth of the outer group that a closer lines up with, if it may close that group.
 fn lined_up_depth(closer: Margin, supply: Supply, margins: Margins) -> Size? {
+  proved require closer.kind < margins.kind_count() and closer.kind < supply.kind_count()
+
   nearest = try margins.nearest_of(closer.kind)
   if margins.groups[nearest].margin.indentation <= closer.indentation { return none }
   depth = try margins.nearest_at(closer)
@@ -157,7 +239,34 @@ fn is_too_deep(closer: Margin, margins: Margins) -> Bool {
 
 // Closes the group at a depth with the next token, and leaves the groups inside it unclosed.
 fn Builder.close_group_at(edit self, depth: Size) {
-  while @stack.size > depth + 1 { @end_group(:unclosed) }
+  proved require @stack.get(depth) is some(open) and @roles.get(@links.size) == :closes(open.kind)
+
+  spec at = old @links.size
+
+  claim @roles == old @roles and @links.size == at + 1 and keeps_closers(old @links, @links)
+  claim @open_counts.size == old @open_counts.size and @stack == (old @stack)[..depth]
+  claim @links[at] == :closer((old @stack)[depth].at)
+  claim @repairs() == (old self).repairs() + old @stack.size - depth - 1
+  claim if is_never_cut_early(old @links, @roles.size) { is_never_cut_early(@links, @roles.size) }
+
+  while @stack.size > depth + 1 {
+    invariant @roles == old @roles and @links.size == at
+    invariant @open_counts.size == old @open_counts.size
+    invariant depth < @stack.size <= old @stack.size and @stack == (old @stack)[..@stack.size]
+    invariant @repairs() == (old self).repairs() + old @stack.size - @stack.size
+    invariant every open, link in @links {
+      link == (old @links)[open]
+        or (link is :opener(:unclosed, end)
+          and end == at
+          and (old @links)[open] is :opener(_, _)
+          and every outer in @stack { outer.at < open })
+    }
+
+    decreases @stack.size
+
+    @end_group(:unclosed)
+  }
+
   @end_group(:closed)
 }
 
@@ -168,14 +277,17 @@ inline fn Builder.add_closer(edit self, kind: Size, supply: Supply) {
   proved require @roles.get(@links.size) == :closes(kind) and kind < @open_counts.size
   proved require supply.is_at(@roles, @links.size + 1)
 
-  claim @roles == old @roles and @links.size == old @links.size + 1
-  claim @open_counts.size == old @open_counts.size
-  claim if (old self).follows_simple_stack() { @follows_simple_stack() }
-  claim if (old self).follows_recovery() { @follows_recovery() }
-  claim if is_never_cut_early(old @links, @roles.size) { is_never_cut_early(@links, @roles.size) }
+  spec at = old @links.size
+  spec before = (old self).openers()
 
-  spec at = @links.size
-  spec before = @openers()
+  claim @roles == old @roles and @links.size == at + 1 and keeps_closers(old @links, @links)
+  claim @open_counts.size == old @open_counts.size
+  claim @stack.size <= old @stack.size and @stack == (old @stack)[..@stack.size]
+  claim @openers() == after_closer(@roles, before, at)
+    and is_table_link(@roles, before, at, @links[at])
+  claim @repairs() >= (old self).repairs()
+  claim if (old self).follows_simple_stack() { @follows_simple_stack() }
+  claim if is_never_cut_early(old @links, @roles.size) { is_never_cut_early(@links, @roles.size) }
 
   innermost = @stack.last() else return @links.push(:stray)
   prove before.last() == innermost.at
@@ -188,7 +300,8 @@ inline fn Builder.add_closer(edit self, kind: Size, supply: Supply) {
       invariant @open_counts.size == old @open_counts.size and @open_counts[kind] > 0
       invariant @repairs() > 0 or identical(@stack, old @stack)
       invariant unwound(@roles, @openers(), at) == unwound(@roles, before, at)
-      invariant if follows_table(old @links, @roles) { follows_table(@links, @roles) }
+      invariant @repairs() >= (old self).repairs()
+      invariant @stack.size <= old @stack.size and @stack == (old @stack)[..@stack.size]
       invariant every open, link in @links {
         link == (old @links)[open]
           or (link is :opener(:unclosed, end)
@@ -240,15 +353,13 @@ fn Builder.open_group(edit self, kind: Size) {
 fn Builder.end_group(edit self, ending: Ending) {
   proved require @roles.get(@links.size) is some(:closes(kind))
     and @stack.last() is some(open)
-    and (ending == :closed) == (open.kind == kind)
+    and (ending == :unclosed or (ending == :closed) == (open.kind == kind))
 
   claim @openers() == popped((old self).openers())
   claim @stack.size == old @stack.size - 1
   claim @roles == old @roles and @open_counts.size == old @open_counts.size
   claim @links.size == old @links.size + if ending == :unclosed { 0 } else { 1 }
-  claim if follows_table(old @links, @roles) {
-    every at in 0..old @links.size { is_by_table(@roles, at, @links[at]) }
-  }
+  claim keeps_closers(old @links, @links)
 
   innermost = @stack.pop() else panic("a group is open")
   @open_counts[innermost.kind] -= 1
@@ -266,4 +377,39 @@ proof fn counts_agree(roles: [Role<Size>], stack: [Open], kind: Size) {
 
   claim open_count(roles, stack.map(open => open.at), kind)
     == stack.count(open => open.kind == kind)
+}
+
+// The indexes give the answers that README.md's first rule asks for.
+proof fn margins_agree(
+  builder: Builder,
+  closer: Margin,
+  supply: Supply,
+  margins: Margins,
+  starts: [Indentation?],
+) {
+  require builder.roles.get(builder.links.size) == :closes(closer.kind)
+    and closer.kind < builder.open_counts.size
+  require starts.size == builder.roles.size and starts[builder.links.size] == closer.indentation
+  require supply.is_at(builder.roles, builder.links.size + 1)
+    and builder.has_margins(margins, starts)
+
+  claim lined_up_depth(closer, supply, margins)
+    == lined_up(builder.roles, starts, builder.openers(), builder.links.size)
+
+  roles = builder.roles
+  stack = builder.openers()
+  at = builder.links.size
+  prove every depth, open in stack {
+    fits(roles[open], roles[at]) == (margins.groups[depth].margin.kind == closer.kind)
+  }
+
+  prove margins.nearest_of(closer.kind)
+    == stack.find_last_where(open => fits(roles[open], roles[at]))
+  prove margins.nearest_at(closer) == stack.find_last_where(
+    open => fits(roles[open], roles[at]) and indentation_at(starts, open) == closer.indentation
+  )
+  prove every depth in 0..=stack.size {
+    open_count(roles, stack[..depth], closer.kind)
+      == margins.groups[..depth].count(outer => outer.margin.kind == closer.kind)
+  }
 }

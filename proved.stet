@@ -1,6 +1,6 @@
 // This file is only here for its proofs, and the package's users can't import it.
 
-import ./token_trees { Group, Node, Role, Tree, nest }
+import ./token_trees { Group, Indentation, Node, Role, Tree, nest, nest_by_indentation }
 
 // A generic function is proved for the types that it's given. Here each token is its own role, so
 // the proofs cover every run of roles.
@@ -16,6 +16,23 @@ pub fn nest_names(take tokens: List<Role<Text>>) -> Tree<Role<Text>> {
   claim terminates
 
   nest(tokens, token => token)
+}
+
+// Here each token is its own role and its own start of a line.
+pub type Marked<Kind: Any> { role: Role<Kind>, start: Indentation? }
+
+pub fn nest_indented_numbers(take tokens: List<Marked<Int>>) -> Tree<Marked<Int>> {
+  claim never panics
+  claim terminates
+
+  nest_by_indentation(tokens, token => token.role, token => token.start)
+}
+
+pub fn nest_indented_names(take tokens: List<Marked<Text>>) -> Tree<Marked<Text>> {
+  claim never panics
+  claim terminates
+
+  nest_by_indentation(tokens, token => token.role, token => token.start)
 }
 
 // `children` accepts every group that `groups` returns.
@@ -101,4 +118,26 @@ pub fn asked_tokens(tokens: List<Role<Int>>) -> List<Role<Int>> {
   })
 
   asked
+}
+
+// So does `nest_by_indentation`, of both functions.
+pub fn asked_indented_tokens(tokens: List<Marked<Int>>) -> (List<Marked<Int>>, List<Marked<Int>>) {
+  claim result.0 == tokens and result.1 == tokens
+  claim never panics
+  claim terminates
+
+  var roles_asked = List<Marked<Int>>(), starts_asked = List<Marked<Int>>()
+  _ = nest_by_indentation(
+    tokens,
+    token => {
+      roles_asked.push(token)
+      token.role
+    },
+    token => {
+      starts_asked.push(token)
+      token.start
+    },
+  )
+
+  (roles_asked, starts_asked)
 }

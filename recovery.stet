@@ -61,11 +61,20 @@ pub spec fn open_groups<Kind: Key>(roles: [Role<Kind>], count: Int) -> [Int] {
   match roles[at] {
     :ordinary => stack
     :opens(_) => stack + [at]
-    :closes(_) => match verdict(roles, stack, at) {
-      :closes => popped(unwound(roles, stack, at))
-      :mismatched => popped(stack)
-      :stray => stack
-    }
+    :closes(_) => after_closer(roles, stack, at)
+  }
+}
+
+// The groups that the table leaves open after a closer.
+pub spec fn after_closer<Kind: Key>(roles: [Role<Kind>], stack: [Int], at: Int) -> [Int] {
+  require 0 <= at < roles.size, every open in stack { 0 <= open < roles.size }
+
+  claim result.size <= stack.size and result == stack[..result.size]
+
+  match verdict(roles, stack, at) {
+    :closes => popped(unwound(roles, stack, at))
+    :mismatched => popped(stack)
+    :stray => stack
   }
 }
 
@@ -73,7 +82,18 @@ pub spec fn open_groups<Kind: Key>(roles: [Role<Kind>], count: Int) -> [Int] {
 pub spec fn is_by_table<Kind: Key>(roles: [Role<Kind>], at: Int, link: Link) -> Bool {
   require 0 <= at < roles.size
 
-  stack = open_groups(roles, at)
+  is_table_link(roles, open_groups(roles, at), at, link)
+}
+
+// The same, when the open groups are given.
+pub spec fn is_table_link<Kind: Key>(
+  roles: [Role<Kind>],
+  stack: [Int],
+  at: Int,
+  link: Link,
+) -> Bool {
+  require 0 <= at < roles.size, every open in stack { 0 <= open < roles.size }
+
   match link {
     :closer(open) =>
       verdict(roles, stack, at) == :closes and unwound(roles, stack, at).last() == open

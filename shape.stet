@@ -72,3 +72,11 @@ pub spec fn is_never_cut_early(links: [Link], total: Int) -> Bool {
 
 // Whether the link gets a diagnostic.
 pub spec fn is_fault(link: Link) -> Bool { link is :stray | :opener(:unclosed | :mismatched, _) }
+
+// Whether two trees differ only in where their unclosed groups end.
+pub spec fn has_same_pairs(before: [Link], after: [Link]) -> Bool {
+  before.size == after.size and every at in 0..after.size {
+    after[at] == before[at]
+      or (before[at] is :opener(:unclosed, _) and after[at] is :opener(:unclosed, _))
+  }
+}

@@ -22,6 +22,8 @@ pub spec fn Supply.is_at(self, roles: [Role<Size>], position: Int) -> Bool {
     }
 }
 
+pub spec fn Supply.kind_count(self) -> Int { @spare.size }
+
 // Returns the supply before the first token.
 pub fn Supply.new(input: Numbered) -> Supply {
   claim result.is_at(input.roles, 0)

@@ -7,6 +7,9 @@ pub module
 must not panic
 
 import ./balance { is_balanced, is_simple_pair, simple_stack }
+import ./indent_rules {
+  follows_indentation, is_cut_only_at_dedents, rules_ignore_names, swallows_no_dedent,
+}
 import ./recovery {
   follows_table, keeps_balanced_stretches, table_ignores_names, table_keeps_stretches,
 }
@@ -114,16 +117,7 @@ pub fn nest<Token: Any, Kind: Key>(
 
   // Only balanced input has no diagnostics, and its brackets pair up as on a simple stack.
   claim result.diagnostics.is_empty() == is_balanced(given)
-  claim if is_balanced(given) {
-    every at, role in given {
-      if role is not :ordinary {
-        result.group_at(at) is some(group)
-          and group.close() is some(close)
-          and (at == group.open or at == close)
-          and is_simple_pair(given, group.open, close)
-      }
-    }
-  }
+  claim if is_balanced(given) { result.has_simple_pairs(given) }
 
   // Each closer closes a group, is mismatched or is stray, as README.md's recovery table says.
   claim follows_table(result.links, given)
@@ -132,12 +126,7 @@ pub fn nest<Token: Any, Kind: Key>(
   // A mistake never spoils a balanced stretch of the input.
   claim keeps_balanced_stretches(result.links, given)
 
-  // A token is pointed at exactly if it's a bracket that has no partner.
-  claim every at, role in given {
-    result.diagnostics.any(diagnostic => diagnostic.points_at(at))
-      == (role is not :ordinary and not result.has_partner(at))
-  }
-
+  claim result.points_at_unpaired_brackets(given)
   claim is_in_order(result.diagnostics) and has_no_repeats(result.diagnostics)
 
   numbered = roles.number(tokens, role_of)
@@ -161,11 +150,53 @@ pub fn nest_by_indentation<Token: Any, Kind: Key>(
   role_of: fn(Token) -> Role<Kind>,
   indentation_of: fn(Token) -> Indentation?,
 ) -> Tree<Token> {
+  spec given = (old tokens).map(role_of)
+  spec given_starts = (old tokens).map(indentation_of)
+
+  // However wrong the indentation is, these hold as they do for `nest`.
+  claim identical(result.tokens, old tokens)
+  claim suits_roles(result.links, given)
+  claim result.diagnostics.is_empty() == is_balanced(given)
+  claim if is_balanced(given) { result.has_simple_pairs(given) }
+  claim result.points_at_unpaired_brackets(given)
+  claim is_in_order(result.diagnostics) and has_no_repeats(result.diagnostics)
+
+  // Each closer is treated, and each unclosed group ends, as README.md's rules say.
+  claim follows_indentation(result.links, given, given_starts)
+  claim swallows_no_dedent(result.links, given_starts, given.size)
+  claim is_cut_only_at_dedents(result.links, given_starts)
+
   numbered = roles.number(tokens, role_of)
   starts = tokens.map(indentation_of)
+  prove every count in 0..=given.size {
+    simple_stack(given, count) == simple_stack(numbered.roles, count)
+  }
+
   var links = nesting.link_by_indentation(numbered, starts)
   dedents.end_unclosed_groups(edit links, starts)
+  prove follows_indentation(links, numbered.roles, starts)
+  proof rules_ignore_names(links, given, numbered.roles, starts)
   Tree { tokens, diagnostics: diagnose(links), links }
+}
+
+// Whether every bracket has the partner that a simple stack gives it.
+spec fn Tree.has_simple_pairs<Token: Any, Kind: Key>(self, given: [Role<Kind>]) -> Bool {
+  given.size == @tokens.size and every at, role in given {
+    if role is not :ordinary {
+      @group_at(at) is some(group)
+        and group.close() is some(close)
+        and (at == group.open or at == close)
+        and is_simple_pair(given, group.open, close)
+    }
+  }
+}
+
+// Whether a token is pointed at exactly if it's a bracket that has no partner.
+spec fn Tree.points_at_unpaired_brackets<Token: Any, Kind: Key>(self, given: [Role<Kind>]) -> Bool {
+  given.size == @tokens.size and every at, role in given {
+    @diagnostics.any(diagnostic => diagnostic.points_at(at))
+      == (role is not :ordinary and not @has_partner(at))
+  }
 }
 
 spec fn Tree.has_partner(self, at: Size) -> Bool {

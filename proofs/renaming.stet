@@ -30,7 +30,7 @@ proof fn stacks_ignore_names<A: Key, B: Key>(before: [Role<A>], after: [Role<B>]
   }
 }
 
-proof fn step_ignores_names<A: Key, B: Key>(
+pub proof fn step_ignores_names<A: Key, B: Key>(
   before: [Role<A>],
   after: [Role<B>],
   stack: [Int],
@@ -54,7 +54,7 @@ proof fn step_ignores_names<A: Key, B: Key>(
   }
 }
 
-proof fn shortage_ignores_names<A: Key, B: Key>(
+pub proof fn shortage_ignores_names<A: Key, B: Key>(
   before: [Role<A>],
   after: [Role<B>],
   stack: [Int],

@@ -115,11 +115,8 @@ fn check(name: Str, tokens: List<Int>, diagnostics: Int, depth: Int) {
 
 // Nests source that has one token on each line.
 fn nest_lines(tokens: List<Int>, indentations: [Indentation]) -> Tree<Int> {
-  var line = -1
-  nest_by_indentation(tokens, role_of, _ => {
-    line += 1
-    indentations[line]
-  })
+  var left = indentations.reversed()
+  nest_by_indentation(tokens, role_of, _ => left.pop())
 }
 
 fn check_lines(

@@ -15,7 +15,7 @@ stet add "$package" me/token_trees
 cat > src/main.stet <<'END'
 must not panic
 
-import me/token_trees { Role, Tree, nest }
+import me/token_trees { Indentation, Role, Tree, nest, nest_by_indentation }
 
 fn role_of(token: Char) -> Role<Char> {
   match token {
@@ -52,7 +52,12 @@ fn show(tree: Tree<Char>) {
   }
 }
 
-fn main() { show(nest(")(a][".char_list(), role_of)) }
+fn indentation_of(token: Char) -> Indentation? { if token == 'b' { 0 } else { none } }
+
+fn main() {
+  show(nest(")(a][".char_list(), role_of))
+  show(nest_by_indentation("(ab".char_list(), role_of, indentation_of))
+}
 END
 
 stet release
@@ -69,4 +74,10 @@ leaf ]
 stray )
 mismatched ( and ]
 unclosed [
+root b
+group ( to a
+child a
+leaf a
+leaf b
+unclosed (
 END

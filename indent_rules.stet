@@ -1,0 +1,164 @@
+// What README.md's rules for indentation mean in the package's claims. None of this is compiled.
+
+part proofs/indent_balance, proofs/indent_renaming
+
+import ./balance { is_balanced, simple_stack }
+import ./lines { Indentation, indentation_at }
+import ./recovery {
+  after_closer, is_short, is_table_link, open_count, shortage_ignores_names, spare_closers,
+  step_ignores_names, unwound, verdict,
+}
+import ./roles { Role, fits, is_renaming }
+import ./shape { Link }
+
+// The first rule. This is the depth in the stack of the outer group that a closer lines up with, if
+// it may close that group.
+pub spec fn lined_up<Kind: Key>(
+  roles: [Role<Kind>],
+  starts: [Indentation?],
+  stack: [Int],
+  at: Int,
+) -> Int? {
+  require 0 <= at < roles.size, every open in stack { 0 <= open < roles.size }
+
+  claim if result is some(depth) {
+    0 <= depth < stack.size and fits(roles[stack[depth]], roles[at])
+  }
+
+  :closes(kind) = roles[at] else return none
+  indentation = try try starts.get(at)
+  nearest = try stack.find_last_where(open => fits(roles[open], roles[at]))
+  depth = try stack.find_last_where(
+    open => fits(roles[open], roles[at]) and indentation_at(starts, open) == indentation
+  )
+  if indentation_at(starts, stack[nearest]) > indentation
+      and open_count(roles, stack[..depth], kind) >= spare_closers(roles, kind, at + 1) {
+    depth
+  } else {
+    none
+  }
+}
+
+// The second rule, which makes a closer stray.
+pub spec fn is_too_deep<Kind: Key>(
+  roles: [Role<Kind>],
+  starts: [Indentation?],
+  stack: [Int],
+  at: Int,
+) -> Bool {
+  require 0 <= at < roles.size, every open in stack { 0 <= open < roles.size }
+
+  starts.get(at) is some(some(indentation))
+    and stack.last() is some(innermost)
+    and fits(roles[innermost], roles[at])
+    and indentation_at(starts, innermost) < indentation
+    and not is_short(roles, stack, roles[at], at)
+}
+
+// The groups that are still open after a closer. The two rules come before the table.
+pub spec fn after_guided_closer<Kind: Key>(
+  roles: [Role<Kind>],
+  starts: [Indentation?],
+  stack: [Int],
+  at: Int,
+) -> [Int] {
+  require 0 <= at < roles.size, every open in stack { 0 <= open < roles.size }
+
+  claim result.size <= stack.size and result == stack[..result.size]
+
+  if lined_up(roles, starts, stack, at) is some(depth) { return stack[..depth] }
+  if is_too_deep(roles, starts, stack, at) { stack } else { after_closer(roles, stack, at) }
+}
+
+// Whether a closer's link is the one that the two rules, or else the table, give it.
+pub spec fn is_guided_link<Kind: Key>(
+  roles: [Role<Kind>],
+  starts: [Indentation?],
+  stack: [Int],
+  at: Int,
+  link: Link,
+) -> Bool {
+  require 0 <= at < roles.size, every open in stack { 0 <= open < roles.size }
+
+  if link is :ordinary | :opener(_, _) { return true }
+  if lined_up(roles, starts, stack, at) is some(depth) {
+    return link is :closer(open) and open == stack[depth]
+  }
+
+  if is_too_deep(roles, starts, stack, at) {
+    link is :stray
+  } else {
+    is_table_link(roles, stack, at, link)
+  }
+}
+
+// The openers of the groups that are open after the first `count` tokens, with the innermost last.
+pub spec fn guided_groups<Kind: Key>(
+  roles: [Role<Kind>],
+  starts: [Indentation?],
+  count: Int,
+) -> [Int] {
+  claim every open in result { 0 <= open < count and open < roles.size }
+
+  if count <= 0 or count > roles.size { return [] }
+  at = count - 1
+  stack = guided_groups(roles, starts, at)
+  match roles[at] {
+    :ordinary => stack
+    :opens(_) => stack + [at]
+    :closes(_) => after_guided_closer(roles, starts, stack, at)
+  }
+}
+
+pub spec fn follows_indentation<Kind: Key>(
+  links: [Link],
+  roles: [Role<Kind>],
+  starts: [Indentation?],
+) -> Bool {
+  links.size <= roles.size and every at, link in links {
+    is_guided_link(roles, starts, guided_groups(roles, starts, at), at, link)
+  }
+}
+
+// Whether a token after an opener starts a line that's indented no more than the opener's, and
+// isn't inside a closed or mismatched group that opens between them.
+pub spec fn is_dedent(links: [Link], starts: [Indentation?], open: Int, at: Int) -> Bool {
+  0 <= open < at < links.size
+    and starts.get(at) is some(some(indentation))
+    and indentation <= indentation_at(starts, open)
+    and every inner in open + 1..at { not is_solid_at(links[inner], at) }
+}
+
+// Whether this opens a closed or mismatched group that hasn't ended by a position.
+pub spec fn is_solid_at(link: Link, at: Int) -> Bool {
+  link is :opener(:closed | :mismatched, end) and at < end
+}
+
+// Whether no unclosed group has a dedent of its own inside it, among the first `count` tokens.
+pub spec fn swallows_no_dedent(links: [Link], starts: [Indentation?], count: Int) -> Bool {
+  every open, link in links {
+    if link is :opener(:unclosed, end) {
+      every at in open + 1..min(end, count) { not is_dedent(links, starts, open, at) }
+    }
+  }
+}
+
+// Whether each unclosed group runs to the end of the input, up to the closer of a group around it,
+// or up to a dedent of its own or of an unclosed group around it.
+pub spec fn is_cut_only_at_dedents(links: [Link], starts: [Indentation?]) -> Bool {
+  every open, link in links {
+    if link is :opener(:unclosed, end) {
+      end == links.size
+        or (links.get(end) is some(:closer(outer)) and outer < open)
+        or ends_at_dedent(links, starts, open, end)
+    }
+  }
+}
+
+pub spec fn ends_at_dedent(links: [Link], starts: [Indentation?], open: Int, end: Int) -> Bool {
+  open < links.size and any outer in 0..=open {
+    links[outer] is :opener(:unclosed, outer_end)
+      and end <= outer_end
+      and is_dedent(links, starts, outer, end)
+  }
+}
