@@ -1,15 +1,15 @@
 // What README.md's rules for indentation mean in the package's claims. None of this is compiled.
 
-part proofs/indent_balance, proofs/indent_renaming
+part proofs/indent_balance, proofs/indent_renaming, proofs/indent_stretches, proofs/no_lines
 
-import ./balance { is_balanced, simple_stack }
+import ./balance { is_balanced, is_simple_pair, simple_stack }
 import ./lines { Indentation, indentation_at }
 import ./recovery {
-  after_closer, is_short, is_table_link, open_count, shortage_ignores_names, spare_closers,
-  step_ignores_names, unwound, verdict,
+  after_closer, follows_table, is_paired_within, is_short, is_table_link, open_count, open_groups,
+  shortage_ignores_names, spare_closers, step_ignores_names, unwound, verdict,
 }
 import ./roles { Role, fits, is_renaming }
-import ./shape { Link }
+import ./shape { Link, is_never_cut_early, is_well_nested, suits_roles }
 
 // The first rule. This is the depth in the stack of the outer group that a closer lines up with, if
 // it may close that group.
@@ -117,6 +117,49 @@ pub spec fn follows_indentation<Kind: Key>(
 ) -> Bool {
   links.size <= roles.size and every at, link in links {
     is_guided_link(roles, starts, guided_groups(roles, starts, at), at, link)
+  }
+}
+
+// The harm that the rules mustn't do: whatever is wrong before or after it, a balanced stretch
+// whose closers line up with their groups is paired up as if it stood alone.
+pub spec fn keeps_lined_up_stretches<Kind: Key>(
+  links: [Link],
+  roles: [Role<Kind>],
+  starts: [Indentation?],
+) -> Bool {
+  links.size == roles.size and every end in 0..=roles.size {
+    every start in 0..end {
+      if is_balanced(roles[start..end]) and do_closers_line_up(roles, starts, start, end) {
+        every at in start..end { is_paired_within(links, roles, start, end, at) }
+      }
+    }
+  }
+}
+
+spec fn do_closers_line_up<Kind: Key>(
+  roles: [Role<Kind>],
+  starts: [Indentation?],
+  start: Int,
+  end: Int,
+) -> Bool {
+  require 0 <= start <= end <= roles.size
+
+  every close in start..end {
+    every open in start..close {
+      if roles[close] is :closes(_)
+          and is_simple_pair(roles[start..end], open - start, close - start) {
+        lines_up(starts, open, close)
+      }
+    }
+  }
+}
+
+// Whether a closer starts no line, or is indented as an opener's line is.
+pub spec fn lines_up(starts: [Indentation?], open: Int, close: Int) -> Bool {
+  if starts.get(close) is some(some(indentation)) {
+    indentation == indentation_at(starts, open)
+  } else {
+    true
   }
 }
 

@@ -1,5 +1,6 @@
 // This file is only here for its proofs, and the package's users can't import it.
 
+import ./indent_rules { table_decides_the_tree }
 import ./token_trees { Group, Indentation, Node, Role, Tree, nest, nest_by_indentation }
 
 // A generic function is proved for the types that it's given. Here each token is its own role, so
@@ -33,6 +34,16 @@ pub fn nest_indented_names(take tokens: List<Marked<Text>>) -> Tree<Marked<Text>
   claim terminates
 
   nest_by_indentation(tokens, token => token.role, token => token.start)
+}
+
+// If no token starts a line, both ways of nesting give the same tree.
+pub fn nest_both_ways(tokens: List<Role<Int>>) -> (Tree<Role<Int>>, Tree<Role<Int>>) {
+  claim identical(result.0, result.1)
+
+  plain = nest(tokens, token => token)
+  guided = nest_by_indentation(tokens, token => token, _ => none)
+  proof table_decides_the_tree(plain.shape(), guided.shape(), tokens.map(token => token))
+  (plain, guided)
 }
 
 // `children` accepts every group that `groups` returns.

@@ -160,7 +160,7 @@ pub spec fn keeps_balanced_stretches<Kind: Key>(links: [Link], roles: [Role<Kind
 }
 
 // Whether a token is ordinary, or has the partner that a simple stack gives it in `start..end`.
-spec fn is_paired_within<Kind: Key>(
+pub spec fn is_paired_within<Kind: Key>(
   links: [Link],
   roles: [Role<Kind>],
   start: Int,

@@ -8,7 +8,8 @@ must not panic
 
 import ./balance { is_balanced, is_simple_pair, simple_stack }
 import ./indent_rules {
-  follows_indentation, is_cut_only_at_dedents, rules_ignore_names, swallows_no_dedent,
+  follows_indentation, is_cut_only_at_dedents, keeps_lined_up_stretches, no_lines_leave_the_table,
+  rules_ignore_names, rules_keep_stretches, swallows_no_dedent,
 }
 import ./recovery {
   follows_table, keeps_balanced_stretches, table_ignores_names, table_keeps_stretches,
@@ -166,6 +167,11 @@ pub fn nest_by_indentation<Token: Any, Kind: Key>(
   claim swallows_no_dedent(result.links, given_starts, given.size)
   claim is_cut_only_at_dedents(result.links, given_starts)
 
+  claim keeps_lined_up_stretches(result.links, given, given_starts)
+  claim if given_starts.all(start => start is none) {
+    follows_table(result.links, given) and is_never_cut_early(result.links, given.size)
+  }
+
   numbered = roles.number(tokens, role_of)
   starts = tokens.map(indentation_of)
   prove every count in 0..=given.size {
@@ -176,8 +182,13 @@ pub fn nest_by_indentation<Token: Any, Kind: Key>(
   dedents.end_unclosed_groups(edit links, starts)
   prove follows_indentation(links, numbered.roles, starts)
   proof rules_ignore_names(links, given, numbered.roles, starts)
+  proof rules_keep_stretches(links, given, starts)
+  proof if starts.all(start => start is none) { no_lines_leave_the_table(links, given, starts) }
   Tree { tokens, diagnostics: diagnose(links), links }
 }
+
+// This is for the proofs in proved.stet.
+internal spec fn Tree.shape(self) -> [Link] { @links }
 
 // Whether every bracket has the partner that a simple stack gives it.
 spec fn Tree.has_simple_pairs<Token: Any, Kind: Key>(self, given: [Role<Kind>]) -> Bool {

@@ -1,0 +1,72 @@
+// Why the rules for indentation leave a balanced stretch alone, if its closers line up.
+
+part of indent_rules
+
+pub proof fn rules_keep_stretches<Kind: Key>(
+  links: [Link],
+  roles: [Role<Kind>],
+  starts: [Indentation?],
+) {
+  require links.size == roles.size and is_well_nested(links, links.size)
+  require suits_roles(links, roles), follows_indentation(links, roles, starts)
+
+  claim keeps_lined_up_stretches(links, roles, starts)
+
+  prove every end in 0..=roles.size {
+    every start in 0..end {
+      if is_balanced(roles[start..end]) and do_closers_line_up(roles, starts, start, end) {
+        every at in start..end { is_paired_within(links, roles, start, end, at) }
+      }
+    }
+  } by {
+    guided_stretch_so_far(links, roles, starts, start, end, end - start)
+  }
+}
+
+// Inside the stretch, the open groups are those from before it, with the simple stack's on top.
+proof fn guided_stretch_so_far<Kind: Key>(
+  links: [Link],
+  roles: [Role<Kind>],
+  starts: [Indentation?],
+  start: Int,
+  end: Int,
+  count: Int,
+) {
+  require links.size == roles.size and is_well_nested(links, links.size)
+  require suits_roles(links, roles), follows_indentation(links, roles, starts)
+  require 0 <= start <= end <= roles.size, 0 <= count <= end - start
+  require do_closers_line_up(roles, starts, start, end)
+  decreases count
+
+  claim if simple_stack(roles[start..end], count) is some(stack) {
+    guided_groups(roles, starts, start + count)
+        == guided_groups(roles, starts, start) + stack.map(open => start + open)
+      and every at in start..start + count {
+        is_paired_within(links, roles, start, end, at) or stack.has(at - start)
+      }
+  }
+
+  if count > 0 {
+    guided_stretch_so_far(links, roles, starts, start, end, count - 1)
+    at = start + count - 1
+    if roles[at] is :closes(_) and simple_stack(roles[start..end], count) is not none {
+      lined_up_closer_closes(roles, starts, guided_groups(roles, starts, at), at, links[at])
+    }
+  }
+}
+
+// A closer that fits the innermost group, and is indented as it is or starts no line, closes it.
+proof fn lined_up_closer_closes<Kind: Key>(
+  roles: [Role<Kind>],
+  starts: [Indentation?],
+  stack: [Int],
+  at: Int,
+  link: Link,
+) {
+  require 0 <= at < roles.size, every open in stack { 0 <= open < roles.size }
+  require stack.last() is some(open) and fits(roles[open], roles[at]) and lines_up(starts, open, at)
+  require link is :closer(_) | :misfit(_) | :stray, is_guided_link(roles, starts, stack, at, link)
+
+  claim after_guided_closer(roles, starts, stack, at) == stack[..stack.size - 1]
+  claim link is :closer(open) and open == stack[stack.size - 1]
+}
