@@ -1,6 +1,7 @@
 // This file is only here for its proofs, and the package's users can't import it.
 
 import ./indent_rules { table_decides_the_tree }
+import ./tidy { deletion_keeps_partners, is_deletion, is_tidy, keeps_partners }
 import ./token_trees { Group, Indentation, Node, Role, Tree, nest, nest_by_indentation }
 
 // A generic function is proved for the types that it's given. Here each token is its own role, so
@@ -44,6 +45,41 @@ pub fn nest_both_ways(tokens: List<Role<Int>>) -> (Tree<Role<Int>>, Tree<Role<In
   guided = nest_by_indentation(tokens, token => token, _ => none)
   proof table_decides_the_tree(plain.shape(), guided.shape(), tokens.map(token => token))
   (plain, guided)
+}
+
+// However many line-starting closers are deleted from tidy source, every other bracket keeps the
+// partner that `nest` gave it in the source, and just the openers that lost theirs are unclosed.
+pub fn nest_after_deleting(
+  source: List<Marked<Int>>,
+  kept: List<Int>,
+  left: List<Marked<Int>>,
+) -> (Tree<Marked<Int>>, Tree<Marked<Int>>) {
+  spec source_roles = source.map(token => token.role)
+  spec source_starts = source.map(token => token.start)
+  spec roles = left.map(token => token.role)
+  spec starts = left.map(token => token.start)
+
+  claim if is_tidy(result.0.shape(), source_starts)
+      and is_deletion(source_roles, source_starts, kept, roles, starts) {
+    keeps_partners(result.0.shape(), kept, result.1.shape())
+  }
+
+  before = nest(source, token => token.role)
+  after = nest_by_indentation(left, token => token.role, token => token.start)
+  proof if is_tidy(before.shape(), source_starts)
+      and is_deletion(source_roles, source_starts, kept, roles, starts) {
+    deletion_keeps_partners(
+      before.shape(),
+      source_roles,
+      source_starts,
+      kept,
+      after.shape(),
+      roles,
+      starts,
+    )
+  }
+
+  (before, after)
 }
 
 // `children` accepts every group that `groups` returns.

@@ -56,7 +56,7 @@ proof fn guided_stretch_so_far<Kind: Key>(
 }
 
 // A closer that fits the innermost group, and is indented as it is or starts no line, closes it.
-proof fn lined_up_closer_closes<Kind: Key>(
+pub proof fn lined_up_closer_closes<Kind: Key>(
   roles: [Role<Kind>],
   starts: [Indentation?],
   stack: [Int],
