@@ -25,9 +25,10 @@ pub fn end_unclosed_groups(edit links: List<Link>, starts: [Indentation?]) {
 
   var stack = List<Enclosing>(), indentation: Indentation = 0
   for at, start in starts {
-    invariant has_same_pairs(old links, links) and is_well_nested(links, links.size)
     invariant indentation == indentation_at(starts, at - 1)
     invariant is_stack_at(stack, links, at) and has_limits(stack, starts)
+
+    // So far no dedent has been missed, and no group has been cut anywhere else.
     invariant swallows_no_dedent(links, starts, at)
       and are_cuts_at_dedents(old links, links, starts, at)
 
@@ -38,13 +39,8 @@ pub fn end_unclosed_groups(edit links: List<Link>, starts: [Indentation?]) {
         and are_cuts_at_dedents(old links, links, starts, at)
       decreases stack.size
 
-      spec before = links
       proof if group.end != at { cut_is_at_dedent(stack, links, starts, at, stack.size - 1) }
       if group.limit is not none { links[group.open] = :opener(:unclosed, at) }
-      proof if group.limit is not none {
-        cut_keeps_reasons(old links, before, links, starts, group.open, at)
-      }
-
       _ = stack.pop()
     }
 

@@ -92,9 +92,6 @@ pub fn Margins.truncate(edit self, count: Size) {
   claim @groups == (old @groups)[..min(count, old @groups.size)]
 
   while @groups.size > count {
-    invariant @kind_count() == (old self).kind_count()
-    invariant min(count, old @groups.size) <= @groups.size <= old @groups.size
-      and @groups == (old @groups)[..@groups.size]
     decreases @groups.size
 
     @pop()

@@ -203,7 +203,6 @@ fn Builder.add_leading_closer(
   proof if is_balanced(@roles)
       and @follows_simple_stack()
       and simple_stack(@roles, at) is not none {
-    prove simple_stack(@roles, at) == before
     rules_spare_balanced_input(@roles, starts, before, at)
   }
 
@@ -403,11 +402,6 @@ proof fn margins_agree(
     fits(roles[open], roles[at]) == (margins.groups[depth].margin.kind == closer.kind)
   }
 
-  prove margins.nearest_of(closer.kind)
-    == stack.find_last_where(open => fits(roles[open], roles[at]))
-  prove margins.nearest_at(closer) == stack.find_last_where(
-    open => fits(roles[open], roles[at]) and indentation_at(starts, open) == closer.indentation
-  )
   prove every depth in 0..=stack.size {
     open_count(roles, stack[..depth], closer.kind)
       == margins.groups[..depth].count(outer => outer.margin.kind == closer.kind)

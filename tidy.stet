@@ -3,8 +3,7 @@
 part proofs/partners, proofs/deletion
 
 import ./indent_rules {
-  after_guided_closer, follows_indentation, guided_groups, is_guided_link, lined_up,
-  lined_up_closer_closes, lines_up,
+  after_guided_closer, follows_indentation, guided_groups, is_guided_link, lined_up, lines_up,
 }
 import ./lines { Indentation, indentation_at }
 import ./recovery { open_count, spare_closers, unwound }

@@ -180,7 +180,6 @@ pub fn nest_by_indentation<Token: Any, Kind: Key>(
 
   var links = nesting.link_by_indentation(numbered, starts)
   dedents.end_unclosed_groups(edit links, starts)
-  prove follows_indentation(links, numbered.roles, starts)
   proof rules_ignore_names(links, given, numbered.roles, starts)
   proof rules_keep_stretches(links, given, starts)
   proof if starts.all(start => start is none) { no_lines_leave_the_table(links, given, starts) }

@@ -49,23 +49,12 @@ proof fn deletion_is_shown(
 
   claim is_shown(roles, starts, partners)
 
+  // A deletion changes no token's indentation.
   prove every at, from in kept {
     indentation_at(starts, at) == indentation_at(source_starts, from)
-  } by {
-    deletion_keeps_indentation(source_roles, source_starts, kept, roles, starts, at)
   }
 
-  prove every at, from in kept {
-    if roles[at] is :closes(_) {
-      source_links[from] is :closer(source_open)
-        and partners[at] is some(open)
-        and 0 <= open < at
-        and kept[open] == source_open
-        and partners[open] == at
-        and fits(roles[open], roles[at])
-    }
-  }
-
+  // An opener still has its closer, unless that started a line.
   prove every at, from in kept {
     if roles[at] is :opens(_) {
       source_links[from] is :opener(:closed, end)
@@ -78,31 +67,5 @@ proof fn deletion_is_shown(
           source_starts[end - 1] is not none
         }
     }
-  }
-
-  prove every at, role in roles {
-    if role is :closes(_) and partners[at] is some(open) { lines_up(starts, open, at) }
-  }
-
-  prove every close in 0..roles.size {
-    every inner in 0..close { is_shown_inside(roles, starts, partners, inner, close) }
-  }
-}
-
-proof fn deletion_keeps_indentation(
-  source_roles: [Role<Int>],
-  source_starts: [Indentation?],
-  kept: [Int],
-  roles: [Role<Int>],
-  starts: [Indentation?],
-  at: Int,
-) {
-  require is_deletion(source_roles, source_starts, kept, roles, starts), 0 <= at < kept.size
-  decreases at
-
-  claim indentation_at(starts, at) == indentation_at(source_starts, kept[at])
-
-  if at > 0 {
-    deletion_keeps_indentation(source_roles, source_starts, kept, roles, starts, at - 1)
   }
 }

@@ -73,9 +73,5 @@ proof fn guided_step_ignores_names<A: Key, B: Key>(
     prove every start in 0..=before.size {
       spare_closers(before, a, start) == spare_closers(after, b, start)
     }
-
-    prove every depth in 0..stack.size {
-      open_count(before, stack[..depth], a) == open_count(after, stack[..depth], b)
-    }
   }
 }

@@ -48,25 +48,5 @@ proof fn guided_stretch_so_far<Kind: Key>(
 
   if count > 0 {
     guided_stretch_so_far(links, roles, starts, start, end, count - 1)
-    at = start + count - 1
-    if roles[at] is :closes(_) and simple_stack(roles[start..end], count) is not none {
-      lined_up_closer_closes(roles, starts, guided_groups(roles, starts, at), at, links[at])
-    }
   }
-}
-
-// A closer that fits the innermost group, and is indented as it is or starts no line, closes it.
-pub proof fn lined_up_closer_closes<Kind: Key>(
-  roles: [Role<Kind>],
-  starts: [Indentation?],
-  stack: [Int],
-  at: Int,
-  link: Link,
-) {
-  require 0 <= at < roles.size, every open in stack { 0 <= open < roles.size }
-  require stack.last() is some(open) and fits(roles[open], roles[at]) and lines_up(starts, open, at)
-  require link is :closer(_) | :misfit(_) | :stray, is_guided_link(roles, starts, stack, at, link)
-
-  claim after_guided_closer(roles, starts, stack, at) == stack[..stack.size - 1]
-  claim link is :closer(open) and open == stack[stack.size - 1]
 }

@@ -41,7 +41,6 @@ proof fn no_dedent_is_missed(stack: [Enclosing], links: [Link], starts: [Indenta
 
   claim swallows_no_dedent(links, starts, at + 1)
 
-  prove every group in stack { at < group.end }
   prove every depth, group in stack {
     if group.limit is not none { not is_dedent(links, starts, group.open, at) }
   } by {
@@ -75,9 +74,7 @@ proof fn cut_is_at_dedent(
 
   claim ends_at_dedent(links, starts, stack[depth].open, at)
 
-  if (starts[at] else 0) <= indentation_at(starts, stack[depth].open) {
-    prove is_dedent(links, starts, stack[depth].open, at)
-  } else {
+  if (starts[at] else 0) > indentation_at(starts, stack[depth].open) {
     cut_is_at_dedent(stack, links, starts, at, depth - 1)
   }
 }
@@ -94,30 +91,5 @@ spec fn are_cuts_at_dedents(
       or (link is :opener(:unclosed, end)
         and end <= at
         and ends_at_dedent(links, starts, open, end))
-  }
-}
-
-// One more cut takes away no earlier cut's reason.
-proof fn cut_keeps_reasons(
-  first: [Link],
-  before: [Link],
-  after: [Link],
-  starts: [Indentation?],
-  open: Int,
-  at: Int,
-) {
-  require 0 <= open < at < before.size, after.size == before.size
-  require before[open] is :opener(:unclosed, end) and at <= end
-  require after[open] is :opener(:unclosed, end) and end == at
-  require every other in 0..before.size { other == open or after[other] == before[other] }
-  require are_cuts_at_dedents(first, before, starts, at)
-  require after[open] == before[open] or ends_at_dedent(before, starts, open, at)
-
-  claim are_cuts_at_dedents(first, after, starts, at)
-
-  prove every end in 0..=at {
-    every outer in 0..end {
-      is_dedent(before, starts, outer, end) == is_dedent(after, starts, outer, end)
-    }
   }
 }

@@ -30,7 +30,4 @@ pub proof fn table_decides_the_tree<Kind: Key>(a: [Link], b: [Link], roles: [Rol
     is_never_cut_early(b, b.size)
 
   claim a == b
-
-  prove every at, role in roles { role is :opens(_) or a[at] == b[at] }
-  prove every at in 0..roles.size { a[at] == b[at] }
 }

@@ -89,34 +89,10 @@ proof fn rules_find_partners(
     rules_find_partners(links, roles, starts, partners, at)
     stack = guided_groups(roles, starts, at)
     if roles[at] is :closes(_) and partners[at] is some(open) {
-      prove stack.has(open)
       if stack.find(open) is some(depth) {
-        stack_stays_right(roles, starts, partners, stack, at, depth)
         closer_finds_partner(roles, starts, partners, stack, at, depth, links[at])
       }
     }
-  }
-}
-
-proof fn stack_stays_right(
-  roles: [Role<Int>],
-  starts: [Indentation?],
-  partners: [Int?],
-  stack: [Int],
-  at: Int,
-  depth: Int,
-) {
-  require is_shown(roles, starts, partners), is_right_stack(roles, partners, stack, at)
-  require 0 <= at < roles.size, 0 <= depth < stack.size, partners[at] == stack[depth]
-
-  claim is_right_stack(roles, partners, stack[..depth], at + 1)
-  claim every inner in depth + 1..stack.size {
-    starts[at] is not none
-      and indentation_at(starts, stack[inner]) > indentation_at(starts, stack[depth])
-  }
-
-  prove every inner in depth + 1..stack.size {
-    is_shown_inside(roles, starts, partners, stack[inner], at)
   }
 }
 
@@ -144,9 +120,7 @@ proof fn closer_finds_partner(
   claim after_guided_closer(roles, starts, stack, at) == stack[..depth]
   claim link is :closer(open) and open == stack[depth]
 
-  if depth == stack.size - 1 {
-    lined_up_closer_closes(roles, starts, stack, at, link)
-  } else if roles[at] is :closes(kind) {
+  if depth < stack.size - 1 and roles[at] is :closes(kind) {
     spare_closers_are_awaited(roles, starts, partners, stack[..depth], kind, at + 1)
     if any inner in depth + 1..stack.size { fits(roles[stack[inner]], roles[at]) } {
       // A group of the closer's kind is in the way, which is what the first rule is for.
@@ -154,7 +128,6 @@ proof fn closer_finds_partner(
     } else {
       // Only other kinds are in the way, and the closer's is short, so the table closes it.
       prove lined_up(roles, starts, stack, at) is none
-      prove open_count(roles, stack, kind) > open_count(roles, stack[..depth], kind)
       unwinds_to(roles, stack, at, depth)
     }
   }
