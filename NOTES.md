@@ -4,7 +4,7 @@
 - **What's left of `} else {` when its `}` is deleted?** Rule 10 takes it that `else` now starts the line, at the same indentation. If an editor counts the space that's left, the line is indented one more, and the `{` after `else` is blamed in place of the one before it.
 
 ## Rules that must always hold
-These hold with or without indentation, however wrong it is.
+Rules 1 to 9 hold with or without indentation, however wrong it is.
 
 1. No token is lost, repeated or moved. Flattening the tree gives back exactly my input.
 2. The tree is well nested, whatever my brackets are. Groups never overlap, and a group's closer is always of its opener's kind.

@@ -1,5 +1,5 @@
 #!/bin/sh
-# Follows README.md as a new user would: adds the package to an empty program, runs the example,
+# Follows README.md as a new user would: adds the package to an empty program, runs each example,
 # and compares what it prints with the output that's shown.
 set -eu
 
@@ -7,9 +7,10 @@ package=$PWD
 work=$(mktemp -d)
 trap 'rm -rf "$work"' EXIT
 
-# Prints the README's first code block in a language.
+# Prints the README's nth code block in a language.
 block() {
-  awk -v fence='```'"$1" '$0 == fence { on = 1; next } on && $0 == "```" { exit } on' \
+  awk -v fence='```'"$1" -v n="$2" \
+    '$0 == fence && ++seen == n { on = 1; next } on && $0 == "```" { exit } on' \
     "$package/README.md"
 }
 
@@ -18,9 +19,11 @@ stet new app tool empty > /dev/null
 cd app
 stet add "$package" me/token_trees
 
-block stet > src/main.stet
-block text > "$work/shown"
-test -s "$work/shown"
+for n in 1 2; do
+  block stet "$n" > src/main.stet
+  block text "$n" > "$work/shown"
+  test -s "$work/shown"
 
-stet run src/main.stet > "$work/printed"
-diff -u "$work/shown" "$work/printed"
+  stet run src/main.stet > "$work/printed"
+  diff -u "$work/shown" "$work/printed"
+done
