@@ -101,6 +101,7 @@ pub fn Margins.truncate(edit self, count: Size) {
 fn Margins.pop(edit self) {
   proved require @groups.size > 0
 
+  claim @groups.size == old @groups.size - 1
   claim @kind_count() == (old self).kind_count()
     and @groups == (old @groups)[..old @groups.size - 1]
 
