@@ -1,10 +1,10 @@
 # Notes
 
 ## Open questions
-- **What's left of `} else {` when its `}` is deleted?** Rule 10 takes it that `else` now starts the line, at the same indentation. If an editor counts the space that's left, the line is indented one more, and the `{` after `else` is blamed in place of the one before it.
+- **Should a named kind be allowed to break up balanced brackets?** Taken literally, "the earlier group ends just before the new opener" gives the balanced `{ { } }` two diagnostics, and splits the balanced `( { } )` in `{ ( { } )`. That breaks rules 3, 4 and 7 and SPEC.md's promise about balanced input, which the ticket doesn't mention. So those rules are kept, and rule 13 has an exception for just those inputs. The cost is that a trace which loses one frame's end and a later frame's beginning can look balanced, as `{ a { b } c }` does, and then the frames between them stay nested, with no diagnostic. To split those too, rules 3, 4 and 7 would have to give way for named kinds.
 
 ## Rules that must always hold
-Rules 1 to 9 hold with or without indentation, however wrong it is.
+Rules 1 to 9 hold with or without indentation, however wrong it is, and whichever kinds I name as not nesting in themselves.
 
 1. No token is lost, repeated or moved. Flattening the tree gives back exactly my input.
 2. The tree is well nested, whatever my brackets are. Groups never overlap, and a group's closer is always of its opener's kind.
@@ -18,6 +18,9 @@ Rules 1 to 9 hold with or without indentation, however wrong it is.
 10. However many line-starting closers I delete from tidy source, and nest by indentation, every other bracket keeps its partner, and just the openers that lost theirs are reported. Balanced source is tidy if every group that spans lines has a closer that starts a line, indented as the group is, with each line between indented more.
 11. An unclosed group ends just before the first line that's indented no more than it is, unless that would cut through a closed or mismatched group inside it. This changes no pairing and no diagnostic.
 12. If no token starts a line, I get exactly the tree that I get without indentation.
+13. When an opener of a named kind comes while a group of that kind is open, that group and those open inside it end just before the opener, unclosed, and the new group is its next sibling. The one exception is an opener that's inside a group whose span is balanced, which ends nothing. Closers go by the recovery table, among the groups that are still open.
+14. An unclosed group of a named kind never has a group of its own kind as a child.
+15. If I name no kind, I get exactly the tree that `nest` gives.
 
 ## Other rules
 - Recovery looks ahead, so an edit late in the input can change how an earlier mistake is repaired.
