@@ -5,6 +5,7 @@ import ./indent_rules {
   after_guided_closer, follows_indentation, guided_groups, is_guided_link, lined_up,
   rules_spare_balanced_input,
 }
+import ./intact { find_intact_groups }
 import ./lines { Indentation, indentation_at }
 import ./margins { Margin, Margins }
 import ./recovery {
@@ -175,6 +176,48 @@ pub fn link_by_indentation(input: Numbered, starts: [Indentation?]) -> List<Link
   }
 
   builder.links
+}
+
+// Pairs the brackets as `link` does, but an opener for which `is_flat` is set ends the open group
+// of its kind. It's a loop of its own so that `link` doesn't pay for that.
+pub fn link_with_flat_kinds(input: Numbered, is_flat: [Bool]) -> List<Link> {
+  proved require is_flat.size == input.roles.size
+
+  is_intact = find_intact_groups(input.roles)
+  var supply = Supply(input)
+  var builder = Builder { roles: input.roles, open_counts: List.filled(input.kind_count, 0) }
+  for at, role in input.roles {
+    match role {
+      :ordinary => builder.links.push(:ordinary)
+      :opens(kind) => {
+        supply.pass(at, kind)
+
+        // The groups inside an intact one are intact too, so only the innermost has to be asked.
+        if is_flat[at] and builder.stack.last() is some(innermost) and not is_intact[innermost.at] {
+          builder.end_groups_of(kind)
+        }
+
+        builder.open_group(kind)
+      }
+      :closes(kind) => {
+        supply.pass(at, kind)
+        builder.add_closer(kind, supply)
+      }
+    }
+  }
+
+  builder.links
+}
+
+// Leaves any open group of a kind unclosed, along with the groups inside it.
+fn Builder.end_groups_of(edit self, kind: Size) {
+  proved require @roles.get(@links.size) == :opens(kind) and kind < @open_counts.size
+
+  while @open_counts[kind] > 0 {
+    decreases @stack.size
+
+    @end_group(:unclosed)
+  }
 }
 
 // For a closer that starts a line, two rules come before the recovery table.
@@ -350,9 +393,10 @@ fn Builder.open_group(edit self, kind: Size) {
 
 // Ends the innermost group. Unless it's left unclosed, the next token is its last.
 fn Builder.end_group(edit self, ending: Ending) {
-  proved require @roles.get(@links.size) is some(:closes(kind))
+  proved require @links.size < @roles.size
     and @stack.last() is some(open)
-    and (ending == :unclosed or (ending == :closed) == (open.kind == kind))
+    and (ending == :unclosed
+      or (@roles[@links.size] is :closes(kind) and (ending == :closed) == (open.kind == kind)))
 
   claim @openers() == popped((old self).openers())
   claim @stack.size == old @stack.size - 1

@@ -186,6 +186,21 @@ pub fn nest_by_indentation<Token: Any, Kind: Key>(
   Tree { tokens, diagnostics: diagnose(links), links }
 }
 
+// Builds the tree as `nest` does, but the kinds in `flat_kinds` don't nest in themselves. An opener
+// of one ends the open group of its kind, unclosed, unless that would break up a group whose span
+// is balanced. It calls `role_of` once for each token, in order.
+pub fn nest_with_flat_kinds<Token: Any, Kind: Key + Copy>(
+  take tokens: List<Token>,
+  role_of: fn(Token) -> Role<Kind>,
+  flat_kinds: [Kind],
+) -> Tree<Token> {
+  given = tokens.map(role_of)
+  flat = Set.of(flat_kinds)
+  is_flat = given.map(role => role is :opens(kind) and flat.has(kind))
+  links = nesting.link_with_flat_kinds(roles.number(given, role => role), is_flat)
+  Tree { tokens, diagnostics: diagnose(links), links }
+}
+
 // This is for the proofs in proved.stet.
 internal spec fn Tree.shape(self) -> [Link] { @links }
 

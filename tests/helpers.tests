@@ -1,7 +1,9 @@
 // The tests write their input as text, in which each character is a token.
 
 import random
-import token_trees { Group, Indentation, Nodes, Role, Tree, nest, nest_by_indentation }
+import token_trees {
+  Group, Indentation, Nodes, Role, Tree, nest, nest_by_indentation, nest_with_flat_kinds,
+}
 
 pub fn char_role(token: Char) -> Role<Char> {
   match token {
@@ -15,6 +17,11 @@ pub fn char_role(token: Char) -> Role<Char> {
 }
 
 pub fn tree_of(text: Str) -> Tree<Char> { nest(text.char_list(), char_role) }
+
+// Each kind is named by its opener.
+pub fn flat_tree_of(text: Str, flat_kinds: Str) -> Tree<Char> {
+  nest_with_flat_kinds(text.char_list(), char_role, flat_kinds.char_list())
+}
 
 // A token, with the indentation of the line that it starts.
 pub data Piece { char: Char, start: Indentation? }
@@ -47,6 +54,10 @@ pub fn indented_tree_of(pieces: [Piece]) -> Tree<Char> {
   nest_by_indentation(pieces.map(piece => piece.char), char_role, _ => {
     starts.pop() else panic("asked too often")
   })
+}
+
+pub fn spans(tree: Tree<Char>) -> Text {
+  tree.groups().map(group => "{group.open}..{group.end} {group.ending}").join(", ")
 }
 
 // Writes out a tree with braces around each group, and a ? for each missing closer.

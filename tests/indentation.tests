@@ -1,11 +1,7 @@
 import token_trees { Tree, nest_by_indentation }
-import ./helpers { Symbol, char_role, indented_tree_of, pieces_of, text_of, tree_of }
+import ./helpers { Symbol, char_role, indented_tree_of, pieces_of, spans, text_of, tree_of }
 
 fn nested(source: Str) -> Tree<Char> { indented_tree_of(pieces_of(source)) }
-
-fn spans(tree: Tree<Char>) -> Text {
-  tree.groups().map(group => "{group.open}..{group.end} {group.ending}").join(", ")
-}
 
 test "a closer closes the outer group that it lines up with" {
   tree = nested(`0: { / 2: { / 4: a / 2: b / 0: }`)
