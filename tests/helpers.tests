@@ -150,6 +150,24 @@ pub fn indented_inputs() -> List<List<Piece>> {
   inputs
 }
 
+// All short texts and longer random ones, each with the kinds that it names as flat.
+pub fn flat_inputs() -> List<(Text, Text)> {
+  var texts = all_texts("()[]", 7), rng = random.new(1)
+  for alphabet in ["(()a", "(()[]", "(([[<)]>a", "()[]<>a"] {
+    for _ in 0..2_000 {
+      chars = List.filled_by(rng.below(30), _ => "{Char(alphabet[rng.below(alphabet.size)])}")
+      texts.push(chars.join(""))
+    }
+  }
+
+  var inputs = List<(Text, Text)>()
+  for text in texts {
+    for flat_kinds in ["(", "(["] { inputs.push((text, flat_kinds)) }
+  }
+
+  inputs
+}
+
 // The indentation of the line that a piece is on.
 pub fn indentation_at(pieces: [Piece], at: Int) -> Int {
   pieces[..at + 1].filter_map(piece => piece.start).last() else 0

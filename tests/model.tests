@@ -1,11 +1,11 @@
 // Compares the package with a slow model of README.md's recovery table and its rules for
-// indentation, which shares no code with it. The model counts the stack and reads ahead afresh for
-// each question.
+// indentation and flat kinds, which shares no code with it. The model counts the stack and reads
+// ahead afresh for each question.
 
 import token_trees { Diagnostic, Ending, Group, Indentation, Role, nest }
 import ./helpers {
-  Piece, Symbol, all_texts, char_role, indentation_at, indented_inputs, indented_tree_of, source_of,
-  text_of,
+  Piece, Symbol, all_texts, char_role, flat_inputs, flat_tree_of, indentation_at, indented_inputs,
+  indented_tree_of, source_of, text_of,
 }
 
 type Model {
@@ -16,12 +16,15 @@ type Model {
   diagnostics: List<Diagnostic> = [],
 }
 
-fn Model.new(pieces: [Piece]) -> Model {
+fn Model.new(pieces: [Piece], flat_kinds: Str = "") -> Model {
   roles = pieces.map(piece => char_role(piece.char))
   var model = Model { pieces, roles }
   for at, role in roles {
     match role {
-      :opens(_) => model.stack.push(at)
+      :opens(kind) => {
+        if flat_kinds.char_list().has(kind) { model.end_earlier_group(at, kind) }
+        model.stack.push(at)
+      }
       :closes(kind) => model.add_closer(at, kind)
       :ordinary => {}
     }
@@ -32,6 +35,23 @@ fn Model.new(pieces: [Piece]) -> Model {
   model.end_at_dedents()
   model.diagnostics.sort_by(diagnostic => diagnostic.position())
   model
+}
+
+fn Model.end_earlier_group(edit self, at: Size, kind: Char) {
+  earlier = @stack.last_where(open => @roles[open] == :opens(kind)) else return
+  if @stack.any(open => open >= earlier and @starts_balanced_stretch(open)) { return }
+  while @stack.has(earlier) { @end_group(at, :unclosed) }
+}
+
+fn Model.starts_balanced_stretch(self, open: Size) -> Bool {
+  var due = List<Char>()
+  for role in @roles[open..] {
+    if role is :opens(kind) { due.push(kind) }
+    if role is :closes(kind) and due.pop() != kind { return false }
+    if due.is_empty() { return true }
+  }
+
+  false
 }
 
 fn Model.add_closer(edit self, at: Size, kind: Char) {
@@ -174,4 +194,19 @@ test "input with any indentation is repaired as the rules say" (
   tokens: List<(Symbol, Indentation?)>,
 ) {
   check_indented_against_model(tokens.map(((symbol, start)) => Piece { char: symbol.char, start }))
+}
+
+fn check_flat_against_model(text: Str, flat_kinds: Str) {
+  tree = flat_tree_of(text, flat_kinds)
+  model = Model(text.char_list().map(char => Piece { char, start: none }), flat_kinds)
+  expect (text, flat_kinds, tree.groups(), tree.diagnostics)
+    == (text, flat_kinds, model.groups, model.diagnostics)
+}
+
+test "short and random input with flat kinds is repaired as the rules say" {
+  for (text, flat_kinds) in flat_inputs() { check_flat_against_model(text, flat_kinds) }
+}
+
+test "generated input with flat kinds is repaired as the rules say" (symbols: List<Symbol>) {
+  check_flat_against_model(text_of(symbols), each("(", "[<", "([<"))
 }

@@ -2,8 +2,8 @@
 
 import token_trees { Nodes, Tree }
 import ./helpers {
-  Piece, Symbol, all_texts, indentation_at, indented_inputs, indented_tree_of, outline, text_of,
-  tree_of, walked_outline,
+  Piece, Symbol, all_texts, flat_inputs, flat_tree_of, indentation_at, indented_inputs,
+  indented_tree_of, outline, text_of, tree_of, walked_outline,
 }
 
 const openers = "([<"
@@ -111,6 +111,38 @@ test "a balanced stretch is kept if its closers that start a line are indented a
           expect pairs.all(((open, close)) => tree.group_at(open)?.close() == close)
         }
       }
+    }
+  }
+}
+
+test "the rules hold whichever kinds are flat" {
+  for (text, flat_kinds) in flat_inputs() {
+    tree = flat_tree_of(text, flat_kinds)
+    check_tree(text, tree)
+    expect walked_outline(tree) == outline(tree)
+  }
+}
+
+test "a balanced stretch is kept whichever kinds are flat" {
+  for (text, flat_kinds) in flat_inputs() {
+    tree = flat_tree_of(text, flat_kinds)
+    for start in 0..text.size {
+      for end in start + 2..=text.size {
+        pairs = simple_pairs(text[start..end]) else continue
+        expect pairs.all(((open, close)) => tree.group_at(start + open)?.close() == start + close)
+      }
+    }
+  }
+}
+
+test "only a closed group of a flat kind has a child of its own kind" {
+  for (text, flat_kinds) in flat_inputs() {
+    tree = flat_tree_of(text, flat_kinds)
+    for group in tree.groups() {
+      opener = text[group.open]
+      if group.ending == :closed or not flat_kinds.has(opener) { continue }
+      expect not tree.children(group)
+        .any(node => node is :group(child) and text[child.open] == opener)
     }
   }
 }
