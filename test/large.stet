@@ -3,7 +3,10 @@
 // would take many minutes.
 
 import tasks
-import token_trees { Diagnostic, Group, Indentation, Nodes, Role, Tree, nest, nest_by_indentation }
+import token_trees {
+  Diagnostic, Group, Indentation, Nodes, Role, Tree, nest, nest_by_indentation,
+  nest_with_flat_kinds,
+}
 
 const n = 1_000_000
 
@@ -198,6 +201,38 @@ fn check_indented_shapes() {
   )
 }
 
+fn check_flat(name: Str, tokens: List<Int>, flat_kinds: [Int], diagnostics: Int, depth: Int) {
+  timed(name, 20s, () => {
+    check_calls(nest_with_flat_kinds(tokens, role_of, flat_kinds), tokens, diagnostics, depth)
+  })
+}
+
+// Each frame ends the one before it, under a million groups that stay open.
+fn check_deep_frames() {
+  tree = nest_with_flat_kinds(repeated(1) + repeated(2), role_of, [-2])
+  expected = List.filled_by(2 * n, open => {
+    Group { open, end: if open < n { 2 * n } else { open + 1 }, ending: :unclosed }
+  })
+
+  if tree.groups() != expected { panic("the groups are wrong") }
+  if tree.children(expected[n - 1]).count() != n { panic("the frames aren't siblings") }
+  if tree.diagnostics != List.filled_by(2 * n, open => Diagnostic.unclosed(open)) {
+    panic("the diagnostics are wrong")
+  }
+}
+
+fn check_flat_shapes() {
+  timed("deep frames", 10s, () => check_deep_frames())
+
+  openers = List.filled_by(n, at => at + 1)
+  kinds = openers.map(opener => -opener)
+  check_flat("one frame ends a deep one", [2] + repeated(1) + [2], [-2], n + 2, depth: n + 1)
+  check_flat("balanced frames", repeated(1) + repeated(-1), [-1], 0, depth: n)
+  check_flat("frames with a mistake", repeated(1) + [-2] + repeated(-1), [-1], 2 * n - 1, depth: 1)
+  check_flat("every kind is flat", openers + openers, kinds, 2 * n, depth: n)
+  check_flat("flat kinds that never turn up", repeated(n + 1), kinds, n, depth: n)
+}
+
 fn main() {
   kinds = List.filled_by(n, at => at + 1)
   closers = kinds.map(kind => -kind)
@@ -218,4 +253,5 @@ fn main() {
   check("a kind for each group", kinds + closers.reversed(), diagnostics: 0, depth: n)
   check("every pair crosses", kinds + closers, diagnostics: 2 * (n - 1), depth: n)
   check_indented_shapes()
+  check_flat_shapes()
 }
