@@ -1,7 +1,7 @@
 // Two uses of the package: an editor folds half-typed source by its indentation, and a profiler
-// nests a trace that was cut off at both ends.
+// nests a trace that was cut off at both ends, and that lost a frame's end marker.
 
-import token_trees { Indentation, Role, nest, nest_by_indentation }
+import token_trees { Indentation, Role, nest_by_indentation, nest_with_flat_kinds }
 
 const source = `
   fn main() {
@@ -89,9 +89,18 @@ fn show_trace() {
     Event { ms: 4, marker: :begin("layout") },
     Event { ms: 9, marker: :end("layout") },
     Event { ms: 9, marker: :begin("paint") },
+    Event { ms: 14, marker: :end("paint") },
+    // The first frame's end marker is lost here.
+    Event { ms: 19, marker: :begin("frame") },
+    Event { ms: 20, marker: :begin("paint") },
+    Event { ms: 26, marker: :end("paint") },
+    Event { ms: 27, marker: :end("frame") },
+    Event { ms: 35, marker: :begin("frame") },
+    Event { ms: 36, marker: :begin("paint") },
   ]
 
-  tree = nest(events, event_role)
+  // A function may call itself, but a frame is over when the next one begins.
+  tree = nest_with_flat_kinds(events, event_role, ["frame"])
   var depth = 0
   for step in tree.walk() {
     indent = "  ".repeat(depth)

@@ -14,6 +14,10 @@ test "the demo prints its folds, its diagnostics and its trace" {
     "load: no beginning",
     "frame: no end",
     "  layout: 5 ms",
+    "  paint: 5 ms",
+    "frame: 8 ms",
+    "  paint: 6 ms",
+    "frame: no end",
     "  paint: no end",
   ]
 }
