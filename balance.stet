@@ -1,6 +1,8 @@
 // What "balanced" and "a simple stack" mean in the package's claims. None of this is compiled.
 
-import ./roles { Role, fits }
+part proofs/intact_groups
+
+import ./roles { Role, fits, is_renaming }
 
 // The positions of the openers on a simple stack after the first `count` tokens. It has no
 // recovery, so this is none once it has met a closer that doesn't fit its top.
@@ -29,4 +31,10 @@ pub spec fn is_balanced<Kind: Key>(roles: [Role<Kind>]) -> Bool {
 // Whether the simple stack has this opener on top when it comes to this closer.
 pub spec fn is_simple_pair<Kind: Key>(roles: [Role<Kind>], open: Int, close: Int) -> Bool {
   simple_stack(roles, close) is some(stack) and stack.size > 0 and stack[stack.size - 1] == open
+}
+
+// Whether a token opens a group whose span is balanced.
+pub spec fn is_intact<Kind: Key>(roles: [Role<Kind>], open: Int) -> Bool {
+  roles.get(open) is some(:opens(_))
+    and any end in open + 1..=roles.size { is_balanced(roles[open..end]) }
 }
