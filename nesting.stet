@@ -1,6 +1,7 @@
 // Works out the shape of the tree from the tokens' roles.
 
 import ./balance { is_balanced, is_simple_pair, simple_stack }
+import ./flat_rules { around_opener, ends_by_flat_rule, flat_groups, follows_table_when_flat }
 import ./indent_rules {
   after_guided_closer, follows_indentation, guided_groups, is_guided_link, lined_up,
   rules_spare_balanced_input,
@@ -12,7 +13,7 @@ import ./recovery {
   after_closer, follows_table, is_table_link, open_count, open_groups, popped, spare_closers,
   unwound,
 }
-import ./roles { Numbered, Role, fits }
+import ./roles { Numbered, Role, fits, is_same_kind }
 import ./shape { Ending, Link, is_fault, is_never_cut_early, is_well_nested, suits_roles }
 import ./supply { Supply }
 
@@ -34,7 +35,8 @@ type Builder {
     every i in 0..j { @stack[i].at < @stack[j].at }
   }
   claim every at, link in @links {
-    if link is :opener(_, end) and end > @links.size {
+    if link is :opener(ending, end)
+        and (end > @links.size or (ending == :unclosed and end == @roles.size)) {
       any open in @stack { open.at == at }
     }
   }
@@ -85,6 +87,24 @@ spec fn Builder.has_margins(self, margins: Margins, starts: [Indentation?]) -> B
 spec fn keeps_closers(before: [Link], after: [Link]) -> Bool {
   before.size <= after.size
     and every at, link in before { after[at] == link or after[at] is :opener(_, _) }
+}
+
+// Whether the only groups to have changed are ones that were open, and that the next token ended.
+spec fn ends_only_here(before: [Link], after: [Link], total: Int) -> Bool {
+  before.size <= after.size and every at, link in before {
+    after[at] == link
+      or (link is :opener(:unclosed, old_end)
+        and old_end == total
+        and after[at] is :opener(ending, end)
+        and end == before.size + if ending == :unclosed { 0 } else { 1 })
+  }
+}
+
+// Whether each unclosed group may still grow, or was ended by a token that has its link.
+spec fn has_settled_ends(links: [Link], total: Int) -> Bool {
+  every link in links {
+    if link is :opener(:unclosed, end) { end == total or end < links.size }
+  }
 }
 
 pub fn link(input: Numbered) -> List<Link> {
@@ -183,10 +203,24 @@ pub fn link_by_indentation(input: Numbered, starts: [Indentation?]) -> List<Link
 pub fn link_with_flat_kinds(input: Numbered, is_flat: [Bool]) -> List<Link> {
   proved require is_flat.size == input.roles.size
 
+  claim result.size == input.roles.size and is_well_nested(result, result.size)
+  claim suits_roles(result, input.roles) and follows_table_when_flat(result, input.roles, is_flat)
+  claim ends_by_flat_rule(result, input.roles, is_flat)
+  claim result.any(link => is_fault(link)) or is_balanced(input.roles)
+
   is_intact = find_intact_groups(input.roles)
   var supply = Supply(input)
   var builder = Builder { roles: input.roles, open_counts: List.filled(input.kind_count, 0) }
   for at, role in input.roles {
+    invariant builder.roles == input.roles and builder.links.size == at
+    invariant builder.open_counts.size == input.kind_count and supply.is_at(input.roles, at)
+    invariant builder.follows_simple_stack() or builder.repairs() > 0
+    invariant builder.openers() == flat_groups(input.roles, is_flat, at)
+    invariant follows_table_when_flat(builder.links, input.roles, is_flat)
+    invariant ends_by_flat_rule(builder.links, input.roles, is_flat)
+    invariant has_settled_ends(builder.links, input.roles.size)
+
+    spec before = builder
     match role {
       :ordinary => builder.links.push(:ordinary)
       :opens(kind) => {
@@ -197,6 +231,7 @@ pub fn link_with_flat_kinds(input: Numbered, is_flat: [Bool]) -> List<Link> {
           builder.end_groups_of(kind)
         }
 
+        prove builder.openers() == around_opener(input.roles, is_flat, before.openers(), at)
         builder.open_group(kind)
       }
       :closes(kind) => {
@@ -204,6 +239,8 @@ pub fn link_with_flat_kinds(input: Numbered, is_flat: [Bool]) -> List<Link> {
         builder.add_closer(kind, supply)
       }
     }
+
+    proof ends_stay_right(before.links, builder, is_flat)
   }
 
   builder.links
@@ -213,7 +250,21 @@ pub fn link_with_flat_kinds(input: Numbered, is_flat: [Bool]) -> List<Link> {
 fn Builder.end_groups_of(edit self, kind: Size) {
   proved require @roles.get(@links.size) == :opens(kind) and kind < @open_counts.size
 
+  spec depth = (old @stack).find_where(open => open.kind == kind) else old @stack.size
+
+  claim @roles == old @roles and @links.size == old @links.size
+  claim @open_counts.size == old @open_counts.size and @stack == (old @stack)[..depth]
+  claim ends_only_here(old @links, @links, @roles.size)
+  claim @repairs() == (old self).repairs() + old @stack.size - @stack.size
+  claim @stack.size < old @stack.size or @links == old @links
+
   while @open_counts[kind] > 0 {
+    invariant @roles == old @roles and @links.size == old @links.size
+    invariant @open_counts.size == old @open_counts.size
+    invariant depth <= @stack.size <= old @stack.size and @stack == (old @stack)[..@stack.size]
+    invariant ends_only_here(old @links, @links, @roles.size)
+    invariant @repairs() == (old self).repairs() + old @stack.size - @stack.size
+    invariant @stack.size < old @stack.size or @links == old @links
     decreases @stack.size
 
     @end_group(:unclosed)
@@ -327,6 +378,7 @@ inline fn Builder.add_closer(edit self, kind: Size, supply: Supply) {
   claim @stack.size <= old @stack.size and @stack == (old @stack)[..@stack.size]
   claim @openers() == after_closer(@roles, before, at)
     and is_table_link(@roles, before, at, @links[at])
+  claim ends_only_here(old @links, @links, @roles.size)
   claim @repairs() >= (old self).repairs()
   claim if (old self).follows_simple_stack() { @follows_simple_stack() }
   claim if is_never_cut_early(old @links, @roles.size) { is_never_cut_early(@links, @roles.size) }
@@ -343,6 +395,7 @@ inline fn Builder.add_closer(edit self, kind: Size, supply: Supply) {
       invariant @repairs() > 0 or identical(@stack, old @stack)
       invariant unwound(@roles, @openers(), at) == unwound(@roles, before, at)
       invariant @repairs() >= (old self).repairs()
+      invariant ends_only_here(old @links, @links, @roles.size)
       invariant @stack.size <= old @stack.size and @stack == (old @stack)[..@stack.size]
       invariant every open, link in @links {
         link == (old @links)[open]
@@ -420,6 +473,17 @@ proof fn counts_agree(roles: [Role<Size>], stack: [Open], kind: Size) {
 
   claim open_count(roles, stack.map(open => open.at), kind)
     == stack.count(open => open.kind == kind)
+}
+
+// The groups that a token took off the stack end at that token, and no others do.
+proof fn ends_stay_right(before: [Link], builder: Builder, is_flat: [Bool]) {
+  require builder.links.size == before.size + 1, is_well_nested(before, builder.roles.size)
+  require ends_by_flat_rule(before, builder.roles, is_flat)
+  require has_settled_ends(before, builder.roles.size)
+  require ends_only_here(before, builder.links, builder.roles.size)
+  require builder.openers() == flat_groups(builder.roles, is_flat, builder.links.size)
+
+  claim ends_by_flat_rule(builder.links, builder.roles, is_flat)
 }
 
 // The indexes give the answers that README.md's first rule asks for.

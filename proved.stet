@@ -2,7 +2,9 @@
 
 import ./indent_rules { table_decides_the_tree }
 import ./tidy { deletion_keeps_partners, is_deletion, is_tidy, keeps_partners }
-import ./token_trees { Group, Indentation, Node, Role, Tree, nest, nest_by_indentation }
+import ./token_trees {
+  Group, Indentation, Node, Role, Tree, nest, nest_by_indentation, nest_with_flat_kinds,
+}
 
 // A generic function is proved for the types that it's given. Here each token is its own role, so
 // the proofs cover every run of roles.
@@ -35,6 +37,20 @@ pub fn nest_indented_names(take tokens: List<Marked<Text>>) -> Tree<Marked<Text>
   claim terminates
 
   nest_by_indentation(tokens, token => token.role, token => token.start)
+}
+
+pub fn nest_flat_numbers(take tokens: List<Role<Int>>, flat_kinds: [Int]) -> Tree<Role<Int>> {
+  claim never panics
+  claim terminates
+
+  nest_with_flat_kinds(tokens, token => token, flat_kinds)
+}
+
+pub fn nest_flat_names(take tokens: List<Role<Text>>, flat_kinds: [Text]) -> Tree<Role<Text>> {
+  claim never panics
+  claim terminates
+
+  nest_with_flat_kinds(tokens, token => token, flat_kinds)
 }
 
 // If no token starts a line, both ways of nesting give the same tree.
@@ -187,4 +203,19 @@ pub fn asked_indented_tokens(tokens: List<Marked<Int>>) -> (List<Marked<Int>>, L
   )
 
   (roles_asked, starts_asked)
+}
+
+// So does `nest_with_flat_kinds`.
+pub fn asked_flat_tokens(tokens: List<Role<Int>>, flat_kinds: [Int]) -> List<Role<Int>> {
+  claim result == tokens
+  claim never panics
+  claim terminates
+
+  var asked = List<Role<Int>>()
+  _ = nest_with_flat_kinds(tokens, token => {
+    asked.push(token)
+    token
+  }, flat_kinds)
+
+  asked
 }

@@ -7,6 +7,10 @@ pub module
 must not panic
 
 import ./balance { is_balanced, is_simple_pair, simple_stack }
+import ./flat_rules {
+  balanced_input_is_kept, ends_by_flat_rule, flat_rule_ignores_names, flat_rule_keeps_stretches,
+  follows_table_when_flat,
+}
 import ./indent_rules {
   follows_indentation, is_cut_only_at_dedents, keeps_lined_up_stretches, no_lines_leave_the_table,
   rules_ignore_names, rules_keep_stretches, swallows_no_dedent,
@@ -194,10 +198,36 @@ pub fn nest_with_flat_kinds<Token: Any, Kind: Key + Copy>(
   role_of: fn(Token) -> Role<Kind>,
   flat_kinds: [Kind],
 ) -> Tree<Token> {
-  given = tokens.map(role_of)
+  spec given = (old tokens).map(role_of)
+  spec given_flat = given.map(role => role is :opens(kind) and flat_kinds.has(kind))
+
+  // Whichever kinds are flat, these hold as they do for `nest`.
+  claim identical(result.tokens, old tokens)
+  claim suits_roles(result.links, given)
+  claim result.diagnostics.is_empty() == is_balanced(given)
+  claim if is_balanced(given) { result.has_simple_pairs(given) }
+  claim keeps_balanced_stretches(result.links, given)
+  claim result.points_at_unpaired_brackets(given)
+  claim is_in_order(result.diagnostics) and has_no_repeats(result.diagnostics)
+
+  // Each closer is treated, and each group ends, as README.md's table and its rule for flat kinds
+  // say.
+  claim follows_table_when_flat(result.links, given, given_flat)
+  claim ends_by_flat_rule(result.links, given, given_flat)
+
+  answers = tokens.map(role_of)
+  numbered = roles.number(answers, role => role)
   flat = Set.of(flat_kinds)
-  is_flat = given.map(role => role is :opens(kind) and flat.has(kind))
-  links = nesting.link_with_flat_kinds(roles.number(given, role => role), is_flat)
+  is_flat = answers.map(role => role is :opens(kind) and flat.has(kind))
+  prove is_flat == given_flat
+  prove every count in 0..=given.size {
+    simple_stack(given, count) == simple_stack(numbered.roles, count)
+  }
+
+  links = nesting.link_with_flat_kinds(numbered, is_flat)
+  proof flat_rule_ignores_names(links, given, numbered.roles, is_flat)
+  proof flat_rule_keeps_stretches(links, given, is_flat)
+  proof if is_balanced(given) { balanced_input_is_kept(links, given) }
   Tree { tokens, diagnostics: diagnose(links), links }
 }
 
@@ -249,6 +279,10 @@ fn diagnose(links: [Link]) -> List<Diagnostic> {
     if is_fault(link) {
       any diagnostic in result { diagnostic.position() == at }
     }
+  }
+
+  claim every at, link in links {
+    result.any(diagnostic => diagnostic.points_at(at)) == (is_fault(link) or link is :misfit(_))
   }
 
   var diagnostics = List<Diagnostic>()

@@ -1,0 +1,76 @@
+// What README.md's rule for flat kinds means in the package's claims. None of this is compiled.
+//
+// A list called `is_flat` has an item for each token: whether it's an opener of a flat kind.
+
+part proofs/flat_renaming, proofs/flat_stretches
+
+import ./balance {
+  balances_by, intact_groups_balance, is_balanced, is_balanced_from, is_intact, is_simple_pair,
+  simple_stack, stack_from, stacks_agree,
+}
+import ./recovery {
+  after_closer, is_paired_within, is_table_link, keeps_balanced_stretches, step_ignores_names,
+}
+import ./roles { Role, is_renaming, is_same_kind }
+import ./shape { Link, is_fault, is_well_nested, suits_roles }
+
+// The rule itself. These are the groups that stay open around the opener at a position.
+pub spec fn around_opener<Kind: Key>(
+  roles: [Role<Kind>],
+  is_flat: [Bool],
+  stack: [Int],
+  at: Int,
+) -> [Int] {
+  require 0 <= at < roles.size, every open in stack { 0 <= open < roles.size }
+
+  claim result.size <= stack.size and result == stack[..result.size]
+
+  innermost = stack.last() else return stack
+  if is_flat.get(at) != true or is_intact(roles, innermost) { return stack }
+  depth = stack.find_where(open => is_same_kind(roles[open], roles[at])) else return stack
+  stack[..depth]
+}
+
+// The openers of the groups that are open after the first `count` tokens, with the innermost last.
+pub spec fn flat_groups<Kind: Key>(roles: [Role<Kind>], is_flat: [Bool], count: Int) -> [Int] {
+  claim every open in result { 0 <= open < count and open < roles.size }
+
+  if count <= 0 or count > roles.size { return [] }
+  at = count - 1
+  stack = flat_groups(roles, is_flat, at)
+  match roles[at] {
+    :ordinary => stack
+    :opens(_) => around_opener(roles, is_flat, stack, at) + [at]
+    :closes(_) => after_closer(roles, stack, at)
+  }
+}
+
+// Whether each closer goes by the recovery table, among the groups that are still open.
+pub spec fn follows_table_when_flat<Kind: Key>(
+  links: [Link],
+  roles: [Role<Kind>],
+  is_flat: [Bool],
+) -> Bool {
+  links.size <= roles.size and every at, link in links {
+    is_table_link(roles, flat_groups(roles, is_flat, at), at, link)
+  }
+}
+
+// Whether each group stays open in the tree for just as long as the rule and the table say.
+pub spec fn ends_by_flat_rule<Kind: Key>(
+  links: [Link],
+  roles: [Role<Kind>],
+  is_flat: [Bool],
+) -> Bool {
+  every count in 0..=links.size {
+    every open in 0..count {
+      is_open_after(links[open], count) == flat_groups(roles, is_flat, count).has(open)
+    }
+  }
+}
+
+// Whether this opens a group that none of the first `count` tokens has ended. An unclosed group is
+// ended by the token after its last, and any other by its last.
+pub spec fn is_open_after(link: Link, count: Int) -> Bool {
+  link is :opener(ending, end) and if ending == :unclosed { count <= end } else { count < end }
+}
