@@ -2,14 +2,15 @@
 //
 // A list called `is_flat` has an item for each token: whether it's an opener of a flat kind.
 
-part proofs/flat_renaming, proofs/flat_stretches
+part proofs/flat_renaming, proofs/flat_siblings, proofs/flat_stretches, proofs/no_flat_kinds
 
 import ./balance {
   balances_by, intact_groups_balance, is_balanced, is_balanced_from, is_intact, is_simple_pair,
   simple_stack, stack_from, stacks_agree,
 }
 import ./recovery {
-  after_closer, is_paired_within, is_table_link, keeps_balanced_stretches, step_ignores_names,
+  after_closer, follows_table, is_paired_within, is_table_link, keeps_balanced_stretches,
+  open_groups, step_ignores_names,
 }
 import ./roles { Role, is_renaming, is_same_kind }
 import ./shape { Link, is_fault, is_well_nested, suits_roles }
@@ -73,4 +74,26 @@ pub spec fn ends_by_flat_rule<Kind: Key>(
 // ended by the token after its last, and any other by its last.
 pub spec fn is_open_after(link: Link, count: Int) -> Bool {
   link is :opener(ending, end) and if ending == :unclosed { count <= end } else { count < end }
+}
+
+// The harm that the rule is there to prevent. If a group of a flat kind has no closer, a group of
+// its kind that opens inside it is never its child, since a third group stands between them.
+pub spec fn adopts_no_sibling<Kind: Key>(
+  links: [Link],
+  roles: [Role<Kind>],
+  flat_kinds: [Kind],
+) -> Bool {
+  links.size == roles.size and every outer, link in links {
+    if link is :opener(:unclosed | :mismatched, end)
+        and roles[outer] is :opens(kind)
+        and flat_kinds.has(kind) {
+      every inner in outer + 1..min(end, roles.size) {
+        if roles[inner] is :opens(other) and other == kind {
+          any between in outer + 1..inner {
+            links[between] is :opener(_, its_end) and inner < its_end
+          }
+        }
+      }
+    }
+  }
 }

@@ -206,6 +206,7 @@ pub fn link_with_flat_kinds(input: Numbered, is_flat: [Bool]) -> List<Link> {
   claim result.size == input.roles.size and is_well_nested(result, result.size)
   claim suits_roles(result, input.roles) and follows_table_when_flat(result, input.roles, is_flat)
   claim ends_by_flat_rule(result, input.roles, is_flat)
+  claim is_flat.has(true) or is_never_cut_early(result, result.size)
   claim result.any(link => is_fault(link)) or is_balanced(input.roles)
 
   is_intact = find_intact_groups(input.roles)
@@ -219,6 +220,7 @@ pub fn link_with_flat_kinds(input: Numbered, is_flat: [Bool]) -> List<Link> {
     invariant follows_table_when_flat(builder.links, input.roles, is_flat)
     invariant ends_by_flat_rule(builder.links, input.roles, is_flat)
     invariant has_settled_ends(builder.links, input.roles.size)
+    invariant is_flat.has(true) or is_never_cut_early(builder.links, input.roles.size)
 
     spec before = builder
     match role {

@@ -63,6 +63,24 @@ pub fn nest_both_ways(tokens: List<Role<Int>>) -> (Tree<Role<Int>>, Tree<Role<In
   (plain, guided)
 }
 
+// If no kind is named as flat, or none that any token opens, the tree is `nest`'s.
+pub fn nest_with_and_without_flat_kinds(
+  tokens: List<Role<Int>>,
+  flat_kinds: [Int],
+) -> (Tree<Role<Int>>, Tree<Role<Int>>) {
+  spec is_unused = every token in tokens { not (token is :opens(kind) and flat_kinds.has(kind)) }
+
+  claim if is_unused { identical(result.0, result.1) }
+
+  plain = nest(tokens, token => token)
+  flat = nest_with_flat_kinds(tokens, token => token, flat_kinds)
+  proof if is_unused {
+    table_decides_the_tree(plain.shape(), flat.shape(), tokens.map(token => token))
+  }
+
+  (plain, flat)
+}
+
 // However many line-starting closers are deleted from tidy source, every other bracket keeps the
 // partner that `nest` gave it in the source, and just the openers that lost theirs are unclosed.
 pub fn nest_after_deleting(

@@ -8,8 +8,9 @@ must not panic
 
 import ./balance { is_balanced, is_simple_pair, simple_stack }
 import ./flat_rules {
-  balanced_input_is_kept, ends_by_flat_rule, flat_rule_ignores_names, flat_rule_keeps_stretches,
-  follows_table_when_flat,
+  adopts_no_sibling, balanced_input_is_kept, ends_by_flat_rule, flat_rule_ignores_names,
+  flat_rule_keeps_stretches, flat_rule_makes_siblings, follows_table_when_flat,
+  no_flat_kinds_leave_the_table,
 }
 import ./indent_rules {
   follows_indentation, is_cut_only_at_dedents, keeps_lined_up_stretches, no_lines_leave_the_table,
@@ -215,6 +216,11 @@ pub fn nest_with_flat_kinds<Token: Any, Kind: Key + Copy>(
   claim follows_table_when_flat(result.links, given, given_flat)
   claim ends_by_flat_rule(result.links, given, given_flat)
 
+  claim adopts_no_sibling(result.links, given, flat_kinds)
+  claim if not given_flat.has(true) {
+    follows_table(result.links, given) and is_never_cut_early(result.links, given.size)
+  }
+
   answers = tokens.map(role_of)
   numbered = roles.number(answers, role => role)
   flat = Set.of(flat_kinds)
@@ -228,6 +234,8 @@ pub fn nest_with_flat_kinds<Token: Any, Kind: Key + Copy>(
   proof flat_rule_ignores_names(links, given, numbered.roles, is_flat)
   proof flat_rule_keeps_stretches(links, given, is_flat)
   proof if is_balanced(given) { balanced_input_is_kept(links, given) }
+  proof flat_rule_makes_siblings(links, given, flat_kinds, is_flat)
+  proof if not is_flat.has(true) { no_flat_kinds_leave_the_table(links, given, is_flat) }
   Tree { tokens, diagnostics: diagnose(links), links }
 }
 
