@@ -10,8 +10,6 @@ pub fn find_intact_groups(roles: [Role<Size>]) -> List<Bool> {
 
   var is_intact = List.filled(roles.size, false), stack = List<Size>()
   for at, role in roles {
-    invariant is_intact.size == roles.size
-    invariant every open in stack { open < at and roles[open] is :opens(_) }
     invariant every depth, open in stack { stack_from(roles, open, at) == stack[depth..] }
     invariant every open, is_found in is_intact { is_found == balances_by(roles, open, at) }
     invariant every open in 0..at {

@@ -261,12 +261,6 @@ fn Builder.end_groups_of(edit self, kind: Size) {
   claim @stack.size < old @stack.size or @links == old @links
 
   while @open_counts[kind] > 0 {
-    invariant @roles == old @roles and @links.size == old @links.size
-    invariant @open_counts.size == old @open_counts.size
-    invariant depth <= @stack.size <= old @stack.size and @stack == (old @stack)[..@stack.size]
-    invariant ends_only_here(old @links, @links, @roles.size)
-    invariant @repairs() == (old self).repairs() + old @stack.size - @stack.size
-    invariant @stack.size < old @stack.size or @links == old @links
     decreases @stack.size
 
     @end_group(:unclosed)

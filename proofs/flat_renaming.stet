@@ -64,7 +64,5 @@ proof fn opener_ignores_names<A: Key, B: Key>(
     prove every end in innermost..=before.size {
       stack_from(before, innermost, end) == stack_from(after, innermost, end)
     }
-
-    prove is_intact(before, innermost) == is_intact(after, innermost)
   }
 }

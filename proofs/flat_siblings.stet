@@ -50,12 +50,5 @@ proof fn intact_group_is_between<Kind: Key>(
   }
 
   stack = flat_groups(roles, is_flat, inner)
-  prove stack.has(outer)
-  prove flat_groups(roles, is_flat, inner + 1).has(outer)
-  if stack.last() is some(innermost) {
-    prove is_intact(roles, innermost)
-    prove is_open_after(links[innermost], inner)
-    prove links[innermost] is :opener(:closed, _)
-    prove outer < innermost
-  }
+  if stack.last() is some(innermost) { prove is_open_after(links[innermost], inner) }
 }

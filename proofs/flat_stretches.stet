@@ -74,8 +74,9 @@ proof fn stretch_is_innermost<Kind: Key>(
     if stack_from(roles, start, at - 1) is some(stack) and stack.last() is some(innermost) {
       open_groups_balance(roles, start, end, at - 1)
       intact_groups_balance(roles)
+
+      // So an opener here ends nothing.
       prove is_intact(roles, innermost)
-      prove flat_groups(roles, is_flat, at - 1).last() == innermost
     }
   }
 }
@@ -91,11 +92,6 @@ proof fn open_groups_balance<Kind: Key>(roles: [Role<Kind>], start: Int, end: In
   if at < end {
     open_groups_balance(roles, start, end, at + 1)
     inner_stacks_agree(roles, start, at)
-    if stack_from(roles, start, at) is some(stack)
-        and stack.last() is some(innermost)
-        and roles[at] is :closes(_) {
-      prove is_balanced_from(roles, innermost, at + 1)
-    }
   }
 }
 
@@ -120,7 +116,4 @@ pub proof fn balanced_input_is_kept<Kind: Key>(links: [Link], roles: [Role<Kind>
     not is_fault(link)
       and if link is :closer(open) { is_simple_pair(roles, open, at) } else { true }
   }
-
-  prove roles[0..roles.size] == roles
-  prove every at in 0..roles.size { is_paired_within(links, roles, 0, roles.size, at) }
 }
