@@ -15,7 +15,7 @@ stet add "$package" me/token_trees
 cat > src/main.stet <<'END'
 must not panic
 
-import me/token_trees { Indentation, Role, Tree, nest, nest_by_indentation }
+import me/token_trees { Indentation, Role, Tree, nest, nest_by_indentation, nest_with_flat_kinds }
 
 fn role_of(token: Char) -> Role<Char> {
   match token {
@@ -57,6 +57,7 @@ fn indentation_of(token: Char) -> Indentation? { if token == 'b' { 0 } else { no
 fn main() {
   show(nest(")(a][".char_list(), role_of))
   show(nest_by_indentation("(ab".char_list(), role_of, indentation_of))
+  show(nest_with_flat_kinds("([()".char_list(), role_of, ['(']))
 }
 END
 
@@ -80,4 +81,9 @@ child a
 leaf a
 leaf b
 unclosed (
+group ( to [
+group [ to [
+group ( to )
+unclosed (
+unclosed [
 END
