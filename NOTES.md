@@ -4,7 +4,7 @@
 - **Should a named kind be allowed to break up balanced brackets?** Taken literally, "the earlier group ends just before the new opener" gives the balanced `{ { } }` two diagnostics, and splits the balanced `( { } )` in `{ ( { } )`. That breaks rules 3, 4 and 7 and SPEC.md's promise about balanced input, which the ticket doesn't mention. So those rules are kept, and rule 13 has an exception for just those inputs. The cost is that a trace which loses one frame's end and a later frame's beginning can look balanced, as `{ a { b } c }` does, and then the frames between them stay nested, with no diagnostic. To split those too, rules 3, 4 and 7 would have to give way for named kinds.
 
 ## Rules that must always hold
-Rules 1 to 9 hold with or without indentation, however wrong it is, and whichever kinds I name as not nesting in themselves.
+Rules 1 to 9 hold with or without indentation, however wrong it is, and whichever kinds I name as flat, or not nesting in themselves.
 
 1. No token is lost, repeated or moved. Flattening the tree gives back exactly my input.
 2. The tree is well nested, whatever my brackets are. Groups never overlap, and a group's closer is always of its opener's kind.

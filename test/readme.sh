@@ -19,7 +19,7 @@ stet new app tool empty > /dev/null
 cd app
 stet add "$package" me/token_trees
 
-for n in 1 2; do
+for n in 1 2 3; do
   block stet "$n" > src/main.stet
   block text "$n" > "$work/shown"
   test -s "$work/shown"
