@@ -261,7 +261,7 @@ fn Builder.end_groups_of(edit self, kind: Size) {
   claim @stack.size < old @stack.size or @links == old @links
 
   while @open_counts[kind] > 0 {
-    // The loop never goes past the outermost group of the kind. The proof is slow without this.
+    // The loop never goes past the outermost group of the kind.
     invariant depth <= @stack.size <= old @stack.size and @stack == (old @stack)[..@stack.size]
     decreases @stack.size
 
