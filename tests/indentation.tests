@@ -25,6 +25,36 @@ test "a deep closer that its group needs still closes it" {
   expect nested(`0: { / 2: a / 2: } / 0: { / 0: }`).diagnostics.is_empty()
 }
 
+const block = `0: { / 2: f ( / 6: a / 6: ) / 0: } / `
+
+test "an extra closer doesn't spoil the finished blocks above it" {
+  tree = nested(block + `0: c )`)
+  expect spans(tree) == "0..6 closed, 2..5 closed"
+  expect tree.diagnostics == [:stray(7)]
+
+  long = nested(block.repeat(1_000) + `0: c )`)
+  expect long.groups().count(group => group.ending == :closed) == 2_000
+  expect long.diagnostics == [:stray(6_001)]
+}
+
+test "no closer is too deep at any depth in a balanced block of another kind" {
+  tree = nested(`0: { / 2: f ( / 6: g ( / 10: a / 10: ) / 6: ) / 0: } / 2: )`)
+  expect spans(tree) == "0..9 closed, 2..8 closed, 4..7 closed"
+  expect tree.diagnostics == [:stray(9)]
+}
+
+test "a closer can be too deep in a block that isn't balanced" {
+  tree = nested(`0: { / 2: f ( / 6: a / 6: ) / 2: ) / 0: }`)
+  expect spans(tree) == "0..7 closed, 2..6 closed"
+  expect tree.diagnostics == [:stray(4)]
+}
+
+test "a closer can be too deep in a balanced block of its own kind" {
+  tree = nested(`0: { / 2: { / 4: a / 4: } / 2: } / 0: }`)
+  expect spans(tree) == "0..6 closed, 1..5 closed"
+  expect tree.diagnostics == [:stray(3)]
+}
+
 test "balanced input is paired as on a simple stack, however it's indented" {
   tree = nested(`0: { / 4: { / 0: } / 8: }`)
   expect spans(tree) == "0..4 closed, 1..3 closed"
