@@ -28,6 +28,13 @@ pub spec fn is_balanced<Kind: Key>(roles: [Role<Kind>]) -> Bool {
   simple_stack(roles, roles.size) is some(stack) and stack.size == 0
 }
 
+// Whether the tokens are balanced but for one closer, which is outside every group.
+pub spec fn has_one_extra_closer<Kind: Key>(roles: [Role<Kind>]) -> Bool {
+  any extra in 0..roles.size {
+    roles[extra] is :closes(_) and is_balanced(roles[..extra]) and is_balanced(roles[extra + 1..])
+  }
+}
+
 // Whether the simple stack has this opener on top when it comes to this closer.
 pub spec fn is_simple_pair<Kind: Key>(roles: [Role<Kind>], open: Int, close: Int) -> Bool {
   simple_stack(roles, close) is some(stack) and stack.size > 0 and stack[stack.size - 1] == open

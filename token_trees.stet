@@ -6,7 +6,7 @@ pub module
 
 must not panic
 
-import ./balance { is_balanced, is_simple_pair, simple_stack }
+import ./balance { has_one_extra_closer, is_balanced, is_simple_pair, simple_stack }
 import ./flat_rules {
   adopts_no_sibling, balanced_input_is_kept, ends_by_flat_rule, flat_rule_ignores_names,
   flat_rule_keeps_stretches, flat_rule_makes_siblings, follows_table_when_flat,
@@ -131,6 +131,7 @@ pub fn nest<Token: Any, Kind: Key>(
 
   // A mistake never spoils a balanced stretch of the input.
   claim keeps_balanced_stretches(result.links, given)
+  claim if has_one_extra_closer(given) { result.diagnostics.size == 1 }
 
   claim result.points_at_unpaired_brackets(given)
   claim is_in_order(result.diagnostics) and has_no_repeats(result.diagnostics)
@@ -164,6 +165,7 @@ pub fn nest_by_indentation<Token: Any, Kind: Key>(
   claim suits_roles(result.links, given)
   claim result.diagnostics.is_empty() == is_balanced(given)
   claim if is_balanced(given) { result.has_simple_pairs(given) }
+  claim if has_one_extra_closer(given) { result.diagnostics.size == 1 }
   claim result.points_at_unpaired_brackets(given)
   claim is_in_order(result.diagnostics) and has_no_repeats(result.diagnostics)
 
@@ -208,6 +210,7 @@ pub fn nest_with_flat_kinds<Token: Any, Kind: Key + Copy>(
   claim result.diagnostics.is_empty() == is_balanced(given)
   claim if is_balanced(given) { result.has_simple_pairs(given) }
   claim keeps_balanced_stretches(result.links, given)
+  claim if has_one_extra_closer(given) { result.diagnostics.size == 1 }
   claim result.points_at_unpaired_brackets(given)
   claim is_in_order(result.diagnostics) and has_no_repeats(result.diagnostics)
 

@@ -133,8 +133,12 @@ fn all_pieces(alphabet: Str, starts: [Indentation?], size: Int) -> List<List<Pie
   runs
 }
 
-// All short inputs, and longer random ones. There are few indentations, so that lines often line
-// up.
+// There are few indentations, so that lines often line up.
+pub fn random_start(edit rng: random.Rng) -> Indentation? {
+  if rng.below(3) == 0 { none } else { rng.below(4) }
+}
+
+// All short inputs, and longer random ones.
 pub fn indented_inputs() -> List<List<Piece>> {
   var inputs = all_pieces("()", [none, 0, 1], 5) + all_pieces("()[]", [none, 0, 1], 4)
   var rng = random.new(1)
@@ -142,7 +146,7 @@ pub fn indented_inputs() -> List<List<Piece>> {
     for _ in 0..4_000 {
       inputs.push(List.filled_by(rng.below(30), _ => Piece {
         char: Char(alphabet[rng.below(alphabet.size)]),
-        start: if rng.below(3) == 0 { none } else { rng.below(4) },
+        start: random_start(edit rng),
       }))
     }
   }

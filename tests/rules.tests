@@ -1,9 +1,10 @@
 // Checks the rules in NOTES.md against a simple stack, which shares no code with the package.
 
+import random
 import token_trees { Nodes, Tree }
 import ./helpers {
   Piece, Symbol, all_texts, flat_inputs, flat_tree_of, indentation_at, indented_inputs,
-  indented_tree_of, outline, text_of, tree_of, walked_outline,
+  indented_tree_of, outline, random_start, source_of, text_of, tree_of, walked_outline,
 }
 
 const openers = "([<"
@@ -203,6 +204,18 @@ test "balanced input gets the simple stack's tree, however it's indented" (
   })
 
   check_tree(text, indented_tree_of(pieces))
+}
+
+test "one extra closer outside every group gives one diagnostic, however the source is indented" (
+  before: Symbols,
+  after: Symbols,
+  seed: u32,
+) {
+  text = balanced_text_of(before) + each(")", "]", ">") + balanced_text_of(after)
+  var rng = random.new(seed)
+  pieces = text.char_list().map(char => Piece { char, start: random_start(edit rng) })
+  source = source_of(pieces)
+  expect (source, indented_tree_of(pieces).diagnostics.size) == (source, 1)
 }
 
 test "cutting off either end of balanced input keeps every pair that's left" {
