@@ -21,6 +21,7 @@ Rules 1 to 9 hold with or without indentation, however wrong it is, and whicheve
 13. When an opener of a named kind comes while a group of that kind is open, that group and those open inside it end just before the opener, unclosed, and the new group is its next sibling. The one exception is an opener that's inside a group whose span is balanced, which ends nothing. Closers go by the recovery table, among the groups that are still open.
 14. An unclosed group of a named kind never has a group of its own kind as a child.
 15. If I name no kind, I get exactly the tree that `nest` gives.
+16. One extra closer, outside every group of otherwise balanced source, gives exactly one diagnostic, however the source is indented.
 
 ## Other rules
 - Recovery looks ahead, so an edit late in the input can change how an earlier mistake is repaired.

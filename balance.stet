@@ -45,3 +45,15 @@ pub spec fn is_intact<Kind: Key>(roles: [Role<Kind>], open: Int) -> Bool {
   roles.get(open) is some(:opens(_))
     and any end in open + 1..=roles.size { is_balanced(roles[open..end]) }
 }
+
+// Whether a token is a closer that lies, at any depth, between a pair of brackets of another kind
+// whose span is balanced.
+pub spec fn is_sheltered<Kind: Key>(roles: [Role<Kind>], at: Int) -> Bool {
+  roles.get(at) is some(:closes(_)) and any open in 0..at {
+    any close in at + 1..roles.size {
+      fits(roles[open], roles[close])
+        and is_balanced(roles[open + 1..close])
+        and not fits(roles[open], roles[at])
+    }
+  }
+}

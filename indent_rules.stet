@@ -2,7 +2,7 @@
 
 part proofs/indent_balance, proofs/indent_renaming, proofs/indent_stretches, proofs/no_lines
 
-import ./balance { is_balanced, is_simple_pair, simple_stack }
+import ./balance { is_balanced, is_sheltered, is_simple_pair, simple_stack }
 import ./lines { Indentation, indentation_at }
 import ./recovery {
   after_closer, follows_table, is_paired_within, is_short, is_table_link, open_count, open_groups,
@@ -53,6 +53,7 @@ pub spec fn is_too_deep<Kind: Key>(
     and fits(roles[innermost], roles[at])
     and indentation_at(starts, innermost) < indentation
     and not is_short(roles, stack, roles[at], at)
+    and not is_sheltered(roles, at)
 }
 
 // The groups that are still open after a closer. The two rules come before the table.

@@ -1,4 +1,4 @@
-// Finds the groups that have no mistake in them, which no repair may break up.
+// Finds the groups that have no mistake in them, and the closers that those groups shelter.
 
 import ./balance { balances_by, intact_groups_balance, stack_from }
 import ./roles { Role }
@@ -33,3 +33,30 @@ pub fn find_intact_groups(roles: [Role<Size>]) -> List<Bool> {
   proof intact_groups_balance(roles)
   is_intact
 }
+
+// Returns, for each token, whether it's a closer that lies, at any depth, inside an intact group of
+// another kind.
+pub fn find_sheltered_closers(roles: [Role<Size>]) -> List<Bool> {
+  claim result.size == roles.size
+  claim every at, is_found in result { is_found == balance.is_sheltered(roles, at) }
+
+  is_intact = find_intact_groups(roles)
+  var is_sheltered = List.filled(roles.size, false), stack = List<Intact>()
+  for at, role in roles {
+    match role {
+      :opens(kind) if is_intact[at] => {
+        is_in_other_kind =
+          stack.last() is some(outer) and (outer.kind != kind or outer.is_in_other_kind)
+        stack.push(Intact { kind, is_in_other_kind })
+      }
+      // Inside an intact group, each closer closes the innermost group.
+      :closes(_) => if stack.pop() is some(group) { is_sheltered[at] = group.is_in_other_kind }
+      else => {}
+    }
+  }
+
+  is_sheltered
+}
+
+// An intact group that's open, and whether an intact group of another kind is around it.
+data Intact { kind: Size, is_in_other_kind: Bool }

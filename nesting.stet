@@ -6,7 +6,7 @@ import ./indent_rules {
   after_guided_closer, follows_indentation, guided_groups, is_guided_link, lined_up,
   rules_spare_balanced_input,
 }
-import ./intact { find_intact_groups }
+import ./intact { find_intact_groups, find_sheltered_closers }
 import ./lines { Indentation, indentation_at }
 import ./margins { Margin, Margins }
 import ./recovery {
@@ -157,6 +157,7 @@ pub fn link_by_indentation(input: Numbered, starts: [Indentation?]) -> List<Link
     }
   }
 
+  is_sheltered = find_sheltered_closers(input.roles)
   var supply = Supply(input), margins = Margins(input.kind_count), indentation: Indentation = 0
   var builder = Builder { roles: input.roles, open_counts: List.filled(input.kind_count, 0) }
   for at, role in input.roles {
@@ -184,6 +185,7 @@ pub fn link_by_indentation(input: Numbered, starts: [Indentation?]) -> List<Link
         } else {
           builder.add_leading_closer(
             Margin { kind, indentation },
+            is_sheltered[at],
             supply,
             margins,
             proof_only(starts),
@@ -273,6 +275,7 @@ fn Builder.end_groups_of(edit self, kind: Size) {
 fn Builder.add_leading_closer(
   edit self,
   closer: Margin,
+  is_sheltered: Bool,
   supply: Supply,
   margins: Margins,
   starts: ProofOnly<[Indentation?]>,
@@ -280,6 +283,7 @@ fn Builder.add_leading_closer(
   proved require @roles.get(@links.size) == :closes(closer.kind) and closer.kind < @open_counts.size
   proved require starts.size == @roles.size and starts[@links.size] == closer.indentation
   proved require supply.is_at(@roles, @links.size + 1) and @has_margins(margins, starts)
+  proved require is_sheltered == balance.is_sheltered(@roles, @links.size)
 
   spec at = old @links.size
   spec before = (old self).openers()
@@ -301,7 +305,9 @@ fn Builder.add_leading_closer(
   proof margins_agree(self, closer, supply, margins, starts)
   if lined_up_depth(closer, supply, margins) is some(depth) {
     @close_group_at(depth)
-  } else if is_too_deep(closer, margins) and not @is_short_of_closers(closer.kind, supply) {
+  } else if is_too_deep(closer, margins)
+      and not is_sheltered
+      and not @is_short_of_closers(closer.kind, supply) {
     @links.push(:stray)
   } else {
     @add_closer(closer.kind, supply)

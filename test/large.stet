@@ -155,8 +155,22 @@ fn check_half_closed_staircase() {
   }
 }
 
+// Each deep closer is sheltered by a block that's up to a million groups further out.
+fn check_sheltered_closers() {
+  var tokens: List<(Int, Indentation?)> = [(2, 0)]
+  tokens.grow_by(n, (1, none))
+  tokens.grow_by(n, (-1, 4))
+  tokens.extend([(-2, 0), (-1, 0)])
+  tree = nest_by_indentation(tokens, token => role_of(token.0), token => token.1)
+  expected = List.filled_by(n + 1, open => Group { open, end: 2 * n + 2 - open, ending: :closed })
+
+  if tree.groups() != expected { panic("the groups are wrong") }
+  if tree.diagnostics != [:stray(2 * n + 2)] { panic("the diagnostics are wrong") }
+}
+
 fn check_indented_shapes() {
   timed("half-closed staircase", 10s, () => check_half_closed_staircase())
+  timed("sheltered closers", 10s, () => check_sheltered_closers())
 
   rising = List<Indentation>.filled_by(n, at => at)
   level = List<Indentation>.filled(n, 0)

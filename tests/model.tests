@@ -39,19 +39,20 @@ fn Model.new(pieces: [Piece], flat_kinds: Str = "") -> Model {
 
 fn Model.end_earlier_group(edit self, at: Size, kind: Char) {
   earlier = @stack.last_where(open => @roles[open] == :opens(kind)) else return
-  if @stack.any(open => open >= earlier and @starts_balanced_stretch(open)) { return }
+  if @stack.any(open => open >= earlier and @balanced_end(open) is not none) { return }
   while @stack.has(earlier) { @end_group(at, :unclosed) }
 }
 
-fn Model.starts_balanced_stretch(self, open: Size) -> Bool {
+// Returns where an opener's span ends, if it's balanced.
+fn Model.balanced_end(self, open: Size) -> Int? {
   var due = List<Char>()
-  for role in @roles[open..] {
+  for offset, role in @roles[open..] {
     if role is :opens(kind) { due.push(kind) }
-    if role is :closes(kind) and due.pop() != kind { return false }
-    if due.is_empty() { return true }
+    if role is :closes(kind) and due.pop() != kind { return none }
+    if due.is_empty() { return open + offset + 1 }
   }
 
-  false
+  none
 }
 
 fn Model.add_closer(edit self, at: Size, kind: Char) {
@@ -88,6 +89,16 @@ fn Model.is_too_deep(self, at: Size, kind: Char) -> Bool {
     and @roles[open] == :opens(kind)
     and indentation_at(@pieces, open) < indentation
     and not @is_short(kind, at)
+    and not @is_in_balanced_pair_of_other_kind(at, kind)
+}
+
+fn Model.is_in_balanced_pair_of_other_kind(self, at: Size, kind: Char) -> Bool {
+  any open in 0..at {
+    @roles[open] is :opens(other)
+      and other != kind
+      and @balanced_end(open) is some(end)
+      and at < end
+  }
 }
 
 fn Model.is_short(self, kind: Char, closer: Size) -> Bool {
