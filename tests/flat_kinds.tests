@@ -58,6 +58,28 @@ test "a closer can't close a group that a new frame has ended" {
   expect tree.diagnostics == [:unclosed(0), :unclosed(1), :stray(4)]
 }
 
+test "a frame keeps its end marker, though a later frame lost its beginning" {
+  tree = frames(`{(}{}}`)
+  expect spans(tree) == "0..3 closed, 1..2 unclosed, 3..5 closed"
+  expect tree.diagnostics == [:unclosed(1), :stray(5)]
+}
+
+test "the first of two end markers ends a frame, if its kind is flat" {
+  tree = frames(`{(})}`)
+  expect spans(tree) == "0..3 closed, 1..2 unclosed"
+  expect tree.diagnostics == [:unclosed(1), :stray(3), :stray(4)]
+
+  unnamed = flat_tree_of(`{(})}`, "")
+  expect spans(unnamed) == "0..5 closed, 1..4 closed"
+  expect unnamed.diagnostics == [:stray(2)]
+}
+
+test "an end marker goes by the table if no frame is open" {
+  tree = frames(`(}a{}`)
+  expect spans(tree) == "0..2 mismatched, 3..5 closed"
+  expect tree.diagnostics == [:mismatched(0, 1)]
+}
+
 test "a thousand frames are a thousand roots, though the tenth lost its end" {
   tree = frames(`{(a)}`.repeat(9) + `{(a)` + `{(a)}`.repeat(990))
   expect tree.roots().count() == 1_000
