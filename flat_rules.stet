@@ -12,7 +12,7 @@ import ./recovery {
   after_closer, follows_table, is_paired_within, is_table_link, keeps_balanced_stretches,
   open_groups, step_ignores_names,
 }
-import ./roles { Role, is_renaming, is_same_kind }
+import ./roles { Role, fits, is_renaming, is_same_kind }
 import ./shape { Link, is_fault, is_well_nested, suits_roles }
 
 // The rule itself. These are the groups that stay open around the opener at a position.
@@ -92,6 +92,24 @@ pub spec fn adopts_no_sibling<Kind: Key>(
           any between in outer + 1..inner {
             links[between] is :opener(_, its_end) and inner < its_end
           }
+        }
+      }
+    }
+  }
+}
+
+// The harm that looking ahead mustn't do: a closer of a flat kind is never stray or a mismatch
+// while a group of its kind is open. It closes that group, or a nearer one.
+pub spec fn wastes_no_flat_closer<Kind: Key>(
+  links: [Link],
+  roles: [Role<Kind>],
+  flat_kinds: [Kind],
+) -> Bool {
+  links.size == roles.size and every at, role in roles {
+    if role is :closes(kind) and flat_kinds.has(kind) {
+      every open in 0..at {
+        if fits(roles[open], role) and is_open_after(links[open], at) {
+          links[at] is :closer(partner) and open <= partner
         }
       }
     }

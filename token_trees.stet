@@ -10,7 +10,7 @@ import ./balance { has_one_extra_closer, is_balanced, is_simple_pair, simple_sta
 import ./flat_rules {
   adopts_no_sibling, balanced_input_is_kept, ends_by_flat_rule, flat_rule_ignores_names,
   flat_rule_keeps_stretches, flat_rule_makes_siblings, follows_table_when_flat,
-  no_flat_kinds_leave_the_table,
+  no_flat_kinds_leave_the_table, wastes_no_flat_closer,
 }
 import ./indent_rules {
   follows_indentation, is_cut_only_at_dedents, keeps_lined_up_stretches, no_lines_leave_the_table,
@@ -220,6 +220,7 @@ pub fn nest_with_flat_kinds<Token: Any, Kind: Key + Copy>(
   claim ends_by_flat_rule(result.links, given, given_flat)
 
   claim adopts_no_sibling(result.links, given, flat_kinds)
+  claim wastes_no_flat_closer(result.links, given, flat_kinds)
   claim if not given_flat.has(true) {
     follows_table(result.links, given) and is_never_cut_early(result.links, given.size)
   }

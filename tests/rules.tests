@@ -148,6 +148,22 @@ test "only a closed group of a flat kind has a child of its own kind" {
   }
 }
 
+test "a closer of a flat kind is never stray or a mismatch while a group of its kind is open" {
+  for (text, flat_kinds) in flat_inputs() {
+    tree = flat_tree_of(text, flat_kinds)
+    for group in tree.groups() {
+      opener = text[group.open]
+      if not flat_kinds.has(opener) { continue }
+      for at in group.open..min(group.end + 1, text.size) {
+        is_open = at < group.end or group.ending == :unclosed
+        if is_open and fits(opener, text[at]) {
+          expect (text, flat_kinds, tree.group_at(at)?.close()) == (text, flat_kinds, at)
+        }
+      }
+    }
+  }
+}
+
 fn balanced_texts() -> List<Text> {
   (all_texts("()[]<>", 6) + all_texts("()[]", 8)).filter(text => simple_pairs(text) is not none)
 }
