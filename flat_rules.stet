@@ -1,6 +1,6 @@
-// What README.md's rule for flat kinds means in the package's claims. None of this is compiled.
+// What README.md's rules for flat kinds mean in the package's claims. None of this is compiled.
 //
-// A list called `is_flat` has an item for each token: whether it's an opener of a flat kind.
+// A list called `is_flat` has an item for each token: whether it's a bracket of a flat kind.
 
 part proofs/flat_renaming, proofs/flat_siblings, proofs/flat_stretches, proofs/no_flat_kinds
 
@@ -15,7 +15,11 @@ import ./recovery {
 import ./roles { Role, fits, is_renaming, is_same_kind }
 import ./shape { Link, is_fault, is_well_nested, suits_roles }
 
-// The rule itself. These are the groups that stay open around the opener at a position.
+pub spec fn has_flat_opener<Kind: Key>(roles: [Role<Kind>], is_flat: [Bool]) -> Bool {
+  any at, role in roles { role is :opens(_) and is_flat.get(at) == true }
+}
+
+// The rule for openers. These are the groups that stay open around the opener at a position.
 pub spec fn around_opener<Kind: Key>(
   roles: [Role<Kind>],
   is_flat: [Bool],
@@ -32,6 +36,50 @@ pub spec fn around_opener<Kind: Key>(
   stack[..depth]
 }
 
+// The rule for closers. This is the depth in the stack of the group that a closer of a flat kind
+// closes, if a group of its kind is open.
+pub spec fn flat_partner<Kind: Key>(
+  roles: [Role<Kind>],
+  is_flat: [Bool],
+  stack: [Int],
+  at: Int,
+) -> Int? {
+  require 0 <= at < roles.size, every open in stack { 0 <= open < roles.size }
+
+  if is_flat.get(at) != true { return none }
+  stack.find_last_where(open => fits(roles[open], roles[at]))
+}
+
+// The groups that are still open after a closer. That rule comes before the table.
+pub spec fn after_flat_closer<Kind: Key>(
+  roles: [Role<Kind>],
+  is_flat: [Bool],
+  stack: [Int],
+  at: Int,
+) -> [Int] {
+  require 0 <= at < roles.size, every open in stack { 0 <= open < roles.size }
+
+  claim result.size <= stack.size and result == stack[..result.size]
+
+  depth = flat_partner(roles, is_flat, stack, at) else return after_closer(roles, stack, at)
+  stack[..depth]
+}
+
+// Whether a closer's link is the one that the rule for closers, or else the table, gives it.
+pub spec fn is_flat_link<Kind: Key>(
+  roles: [Role<Kind>],
+  is_flat: [Bool],
+  stack: [Int],
+  at: Int,
+  link: Link,
+) -> Bool {
+  require 0 <= at < roles.size, every open in stack { 0 <= open < roles.size }
+
+  if link is :ordinary | :opener(_, _) { return true }
+  depth = flat_partner(roles, is_flat, stack, at) else return is_table_link(roles, stack, at, link)
+  link is :closer(open) and open == stack[depth]
+}
+
 // The openers of the groups that are open after the first `count` tokens, with the innermost last.
 pub spec fn flat_groups<Kind: Key>(roles: [Role<Kind>], is_flat: [Bool], count: Int) -> [Int] {
   claim every open in result { 0 <= open < count and open < roles.size }
@@ -42,22 +90,22 @@ pub spec fn flat_groups<Kind: Key>(roles: [Role<Kind>], is_flat: [Bool], count: 
   match roles[at] {
     :ordinary => stack
     :opens(_) => around_opener(roles, is_flat, stack, at) + [at]
-    :closes(_) => after_closer(roles, stack, at)
+    :closes(_) => after_flat_closer(roles, is_flat, stack, at)
   }
 }
 
-// Whether each closer goes by the recovery table, among the groups that are still open.
-pub spec fn follows_table_when_flat<Kind: Key>(
+// Whether each closer goes by that rule or else the table, among the groups that are still open.
+pub spec fn closes_by_flat_rule<Kind: Key>(
   links: [Link],
   roles: [Role<Kind>],
   is_flat: [Bool],
 ) -> Bool {
   links.size <= roles.size and every at, link in links {
-    is_table_link(roles, flat_groups(roles, is_flat, at), at, link)
+    is_flat_link(roles, is_flat, flat_groups(roles, is_flat, at), at, link)
   }
 }
 
-// Whether each group stays open in the tree for just as long as the rule and the table say.
+// Whether each group stays open in the tree for just as long as the rules and the table say.
 pub spec fn ends_by_flat_rule<Kind: Key>(
   links: [Link],
   roles: [Role<Kind>],
@@ -76,7 +124,7 @@ pub spec fn is_open_after(link: Link, count: Int) -> Bool {
   link is :opener(ending, end) and if ending == :unclosed { count <= end } else { count < end }
 }
 
-// The harm that the rule is there to prevent. If a group of a flat kind has no closer, a group of
+// The harm that the rule for openers prevents. If a group of a flat kind has no closer, a group of
 // its kind that opens inside it is never its child, since a third group stands between them.
 pub spec fn adopts_no_sibling<Kind: Key>(
   links: [Link],

@@ -1,7 +1,9 @@
 // Works out the shape of the tree from the tokens' roles.
 
 import ./balance { is_balanced, is_simple_pair, simple_stack }
-import ./flat_rules { around_opener, ends_by_flat_rule, flat_groups, follows_table_when_flat }
+import ./flat_rules {
+  around_opener, closes_by_flat_rule, ends_by_flat_rule, flat_groups, has_flat_opener,
+}
 import ./indent_rules {
   after_guided_closer, follows_indentation, guided_groups, is_guided_link, lined_up,
   rules_spare_balanced_input,
@@ -201,14 +203,15 @@ pub fn link_by_indentation(input: Numbered, starts: [Indentation?]) -> List<Link
 }
 
 // Pairs the brackets as `link` does, but an opener for which `is_flat` is set ends the open group
-// of its kind. It's a loop of its own so that `link` doesn't pay for that.
+// of its kind, and such a closer closes the nearest one. It's a loop of its own so that `link`
+// doesn't pay for that.
 pub fn link_with_flat_kinds(input: Numbered, is_flat: [Bool]) -> List<Link> {
   proved require is_flat.size == input.roles.size
 
   claim result.size == input.roles.size and is_well_nested(result, result.size)
-  claim suits_roles(result, input.roles) and follows_table_when_flat(result, input.roles, is_flat)
+  claim suits_roles(result, input.roles) and closes_by_flat_rule(result, input.roles, is_flat)
   claim ends_by_flat_rule(result, input.roles, is_flat)
-  claim is_flat.has(true) or is_never_cut_early(result, result.size)
+  claim has_flat_opener(input.roles, is_flat) or is_never_cut_early(result, result.size)
   claim result.any(link => is_fault(link)) or is_balanced(input.roles)
 
   is_intact = find_intact_groups(input.roles)
@@ -219,10 +222,11 @@ pub fn link_with_flat_kinds(input: Numbered, is_flat: [Bool]) -> List<Link> {
     invariant builder.open_counts.size == input.kind_count and supply.is_at(input.roles, at)
     invariant builder.follows_simple_stack() or builder.repairs() > 0
     invariant builder.openers() == flat_groups(input.roles, is_flat, at)
-    invariant follows_table_when_flat(builder.links, input.roles, is_flat)
+    invariant closes_by_flat_rule(builder.links, input.roles, is_flat)
     invariant ends_by_flat_rule(builder.links, input.roles, is_flat)
     invariant has_settled_ends(builder.links, input.roles.size)
-    invariant is_flat.has(true) or is_never_cut_early(builder.links, input.roles.size)
+    invariant has_flat_opener(input.roles, is_flat)
+      or is_never_cut_early(builder.links, input.roles.size)
 
     spec before = builder
     match role {
@@ -240,7 +244,11 @@ pub fn link_with_flat_kinds(input: Numbered, is_flat: [Bool]) -> List<Link> {
       }
       :closes(kind) => {
         supply.pass(at, kind)
-        builder.add_closer(kind, supply)
+        if is_flat[at] and builder.nearest_of(kind) is some(depth) {
+          builder.close_group_at(depth)
+        } else {
+          builder.add_closer(kind, supply)
+        }
       }
     }
 
@@ -269,6 +277,17 @@ fn Builder.end_groups_of(edit self, kind: Size) {
 
     @end_group(:unclosed)
   }
+}
+
+// Returns the depth of the nearest open group of a kind. It searches only the groups that closing
+// that one will end, so all of these searches together take linear time.
+fn Builder.nearest_of(self, kind: Size) -> Size? {
+  proved require kind < @open_counts.size
+
+  claim result == @stack.find_last_where(open => open.kind == kind)
+
+  if @open_counts[kind] == 0 { return none }
+  @stack.find_last_where(open => open.kind == kind)
 }
 
 // For a closer that starts a line, two rules come before the recovery table.

@@ -8,8 +8,8 @@ must not panic
 
 import ./balance { has_one_extra_closer, is_balanced, is_simple_pair, simple_stack }
 import ./flat_rules {
-  adopts_no_sibling, balanced_input_is_kept, ends_by_flat_rule, flat_rule_ignores_names,
-  flat_rule_keeps_stretches, flat_rule_makes_siblings, follows_table_when_flat,
+  adopts_no_sibling, balanced_input_is_kept, closes_by_flat_rule, ends_by_flat_rule,
+  flat_rule_ignores_names, flat_rule_keeps_stretches, flat_rule_makes_siblings, has_flat_opener,
   no_flat_kinds_leave_the_table, wastes_no_flat_closer,
 }
 import ./indent_rules {
@@ -195,14 +195,15 @@ pub fn nest_by_indentation<Token: Any, Kind: Key>(
 
 // Builds the tree as `nest` does, but the kinds in `flat_kinds` don't nest in themselves. An opener
 // of one ends the open group of its kind, unclosed, unless that would break up a group whose span
-// is balanced. It calls `role_of` once for each token, in order.
+// is balanced. A closer of one always closes the nearest open group of its kind, if there is one.
+// It calls `role_of` once for each token, in order.
 pub fn nest_with_flat_kinds<Token: Any, Kind: Key + Copy>(
   take tokens: List<Token>,
   role_of: fn(Token) -> Role<Kind>,
   flat_kinds: [Kind],
 ) -> Tree<Token> {
   spec given = (old tokens).map(role_of)
-  spec given_flat = given.map(role => role is :opens(kind) and flat_kinds.has(kind))
+  spec given_flat = given.map(role => role is :opens(kind) | :closes(kind) and flat_kinds.has(kind))
 
   // Whichever kinds are flat, these hold as they do for `nest`.
   claim identical(result.tokens, old tokens)
@@ -214,21 +215,21 @@ pub fn nest_with_flat_kinds<Token: Any, Kind: Key + Copy>(
   claim result.points_at_unpaired_brackets(given)
   claim is_in_order(result.diagnostics) and has_no_repeats(result.diagnostics)
 
-  // Each closer is treated, and each group ends, as README.md's table and its rule for flat kinds
+  // Each closer is treated, and each group ends, as README.md's table and its rules for flat kinds
   // say.
-  claim follows_table_when_flat(result.links, given, given_flat)
+  claim closes_by_flat_rule(result.links, given, given_flat)
   claim ends_by_flat_rule(result.links, given, given_flat)
 
   claim adopts_no_sibling(result.links, given, flat_kinds)
   claim wastes_no_flat_closer(result.links, given, flat_kinds)
-  claim if not given_flat.has(true) {
+  claim if not has_flat_opener(given, given_flat) {
     follows_table(result.links, given) and is_never_cut_early(result.links, given.size)
   }
 
   answers = tokens.map(role_of)
   numbered = roles.number(answers, role => role)
   flat = Set.of(flat_kinds)
-  is_flat = answers.map(role => role is :opens(kind) and flat.has(kind))
+  is_flat = answers.map(role => role is :opens(kind) | :closes(kind) and flat.has(kind))
   prove is_flat == given_flat
   prove every count in 0..=given.size {
     simple_stack(given, count) == simple_stack(numbered.roles, count)
@@ -239,7 +240,10 @@ pub fn nest_with_flat_kinds<Token: Any, Kind: Key + Copy>(
   proof flat_rule_keeps_stretches(links, given, is_flat)
   proof if is_balanced(given) { balanced_input_is_kept(links, given) }
   proof flat_rule_makes_siblings(links, given, flat_kinds, is_flat)
-  proof if not is_flat.has(true) { no_flat_kinds_leave_the_table(links, given, is_flat) }
+  proof if not has_flat_opener(given, is_flat) {
+    no_flat_kinds_leave_the_table(links, given, is_flat)
+  }
+
   Tree { tokens, diagnostics: diagnose(links), links }
 }
 

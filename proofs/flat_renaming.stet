@@ -9,10 +9,9 @@ pub proof fn flat_rule_ignores_names<A: Key, B: Key>(
   is_flat: [Bool],
 ) {
   require is_renaming(before, after)
-  require follows_table_when_flat(links, after, is_flat), ends_by_flat_rule(links, after, is_flat)
+  require closes_by_flat_rule(links, after, is_flat), ends_by_flat_rule(links, after, is_flat)
 
-  claim follows_table_when_flat(links, before, is_flat)
-    and ends_by_flat_rule(links, before, is_flat)
+  claim closes_by_flat_rule(links, before, is_flat) and ends_by_flat_rule(links, before, is_flat)
 
   prove every count in 0..=before.size {
     flat_groups(before, is_flat, count) == flat_groups(after, is_flat, count)

@@ -8,7 +8,7 @@ pub proof fn flat_rule_keeps_stretches<Kind: Key>(
   is_flat: [Bool],
 ) {
   require links.size == roles.size and is_well_nested(links, links.size)
-  require suits_roles(links, roles), follows_table_when_flat(links, roles, is_flat)
+  require suits_roles(links, roles), closes_by_flat_rule(links, roles, is_flat)
 
   claim keeps_balanced_stretches(links, roles)
 
@@ -34,7 +34,7 @@ proof fn flat_stretch_so_far<Kind: Key>(
   count: Int,
 ) {
   require links.size == roles.size and is_well_nested(links, links.size)
-  require suits_roles(links, roles), follows_table_when_flat(links, roles, is_flat)
+  require suits_roles(links, roles), closes_by_flat_rule(links, roles, is_flat)
   require 0 <= start <= end <= roles.size, 0 <= count <= end - start
   require is_balanced(roles[start..end])
   decreases count

@@ -7,7 +7,7 @@ pub proof fn no_flat_kinds_leave_the_table<Kind: Key>(
   roles: [Role<Kind>],
   is_flat: [Bool],
 ) {
-  require not is_flat.has(true), follows_table_when_flat(links, roles, is_flat)
+  require not is_flat.has(true), closes_by_flat_rule(links, roles, is_flat)
 
   claim follows_table(links, roles)
 

@@ -243,6 +243,27 @@ fn check_flat_shapes() {
   check_flat("one frame ends a deep one", [2] + repeated(1) + [2], [-2], n + 2, depth: n + 1)
   check_flat("balanced frames", repeated(1) + repeated(-1), [-1], 0, depth: n)
   check_flat("frames with a mistake", repeated(1) + [-2] + repeated(-1), [-1], 2 * n - 1, depth: 1)
+  check_flat(
+    "a doubled end marker closes a deep frame",
+    [2] + repeated(1) + [-2, -2],
+    [-2],
+    n + 1,
+    depth: n + 1,
+  )
+  check_flat(
+    "deep end markers with no frame",
+    repeated(1) + repeated(-2) + repeated(-1),
+    [-2],
+    n,
+    depth: n,
+  )
+  check_flat(
+    "deep frames with open calls",
+    repeated(1) + List.filled_by(3 * n / 2, at => [2, 3, -2][at % 3]),
+    [-2],
+    n + n / 2,
+    depth: n + 2,
+  )
   check_flat("every kind is flat", openers + openers, kinds, 2 * n, depth: n)
   check_flat("flat kinds that never turn up", repeated(n + 1), kinds, n, depth: n)
 }

@@ -46,7 +46,7 @@ test "other kinds nest in themselves, unless they're named too" {
   expect named.diagnostics == [:unclosed(1)]
 }
 
-test "closers go by the recovery table" {
+test "other closers go by the recovery table" {
   tree = frames(`}{(]a{}`)
   expect spans(tree) == "1..5 unclosed, 2..4 mismatched, 5..7 closed"
   expect tree.diagnostics == [:stray(0), :unclosed(1), :mismatched(2, 3)]

@@ -25,7 +25,7 @@ fn Model.new(pieces: [Piece], flat_kinds: Str = "") -> Model {
         if flat_kinds.char_list().has(kind) { model.end_earlier_group(at, kind) }
         model.stack.push(at)
       }
-      :closes(kind) => model.add_closer(at, kind)
+      :closes(kind) => model.add_closer(at, kind, is_flat: flat_kinds.char_list().has(kind))
       :ordinary => {}
     }
   }
@@ -55,8 +55,9 @@ fn Model.balanced_end(self, open: Size) -> Int? {
   none
 }
 
-fn Model.add_closer(edit self, at: Size, kind: Char) {
-  if @lined_up_opener(at, kind) is some(open) {
+fn Model.add_closer(edit self, at: Size, kind: Char, is_flat: Bool) {
+  flat_opener = @stack.last_where(open => is_flat and @roles[open] == :opens(kind))
+  if (flat_opener else @lined_up_opener(at, kind)) is some(open) {
     while @stack.last() != open { @end_group(at, :unclosed) }
     @end_group(at + 1, :closed)
   } else if @is_too_deep(at, kind) {
