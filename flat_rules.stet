@@ -2,7 +2,8 @@
 //
 // A list called `is_flat` has an item for each token: whether it's a bracket of a flat kind.
 
-part proofs/flat_renaming, proofs/flat_siblings, proofs/flat_stretches, proofs/no_flat_kinds
+part proofs/flat_closers, proofs/flat_renaming, proofs/flat_siblings, proofs/flat_stretches
+part proofs/no_flat_kinds
 
 import ./balance {
   balances_by, intact_groups_balance, is_balanced, is_balanced_from, is_intact, is_simple_pair,

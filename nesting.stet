@@ -2,7 +2,7 @@
 
 import ./balance { is_balanced, is_simple_pair, simple_stack }
 import ./flat_rules {
-  around_opener, closes_by_flat_rule, ends_by_flat_rule, flat_groups, has_flat_opener,
+  around_opener, closes_by_flat_rule, ends_by_flat_rule, flat_groups, flat_partner, has_flat_opener,
 }
 import ./indent_rules {
   after_guided_closer, follows_indentation, guided_groups, is_guided_link, lined_up,
@@ -244,6 +244,7 @@ pub fn link_with_flat_kinds(input: Numbered, is_flat: [Bool]) -> List<Link> {
       }
       :closes(kind) => {
         supply.pass(at, kind)
+        proof if is_flat[at] { partners_agree(builder, kind, is_flat) }
         if is_flat[at] and builder.nearest_of(kind) is some(depth) {
           builder.close_group_at(depth)
         } else {
@@ -362,6 +363,7 @@ fn Builder.close_group_at(edit self, depth: Size) {
   claim @roles == old @roles and @links.size == at + 1 and keeps_closers(old @links, @links)
   claim @open_counts.size == old @open_counts.size and @stack == (old @stack)[..depth]
   claim @links[at] == :closer((old @stack)[depth].at)
+  claim ends_only_here(old @links, @links, @roles.size)
   claim @repairs() == (old self).repairs() + old @stack.size - depth - 1
   claim if is_never_cut_early(old @links, @roles.size) { is_never_cut_early(@links, @roles.size) }
 
@@ -370,6 +372,7 @@ fn Builder.close_group_at(edit self, depth: Size) {
     invariant @open_counts.size == old @open_counts.size
     invariant depth < @stack.size <= old @stack.size and @stack == (old @stack)[..@stack.size]
     invariant @repairs() == (old self).repairs() + old @stack.size - @stack.size
+    invariant ends_only_here(old @links, @links, @roles.size)
     invariant every open, link in @links {
       link == (old @links)[open]
         or (link is :opener(:unclosed, end)
@@ -507,6 +510,15 @@ proof fn ends_stay_right(before: [Link], builder: Builder, is_flat: [Bool]) {
   require builder.openers() == flat_groups(builder.roles, is_flat, builder.links.size)
 
   claim ends_by_flat_rule(builder.links, builder.roles, is_flat)
+}
+
+// The nearest group of a flat closer's kind is the one that README.md's rule asks for.
+proof fn partners_agree(builder: Builder, kind: Size, is_flat: [Bool]) {
+  require builder.roles.get(builder.links.size) == :closes(kind),
+    is_flat.get(builder.links.size) == true
+
+  claim builder.stack.find_last_where(open => open.kind == kind)
+    == flat_partner(builder.roles, is_flat, builder.openers(), builder.links.size)
 }
 
 // The indexes give the answers that README.md's first rule asks for.

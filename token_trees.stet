@@ -9,8 +9,8 @@ must not panic
 import ./balance { has_one_extra_closer, is_balanced, is_simple_pair, simple_stack }
 import ./flat_rules {
   adopts_no_sibling, balanced_input_is_kept, closes_by_flat_rule, ends_by_flat_rule,
-  flat_rule_ignores_names, flat_rule_keeps_stretches, flat_rule_makes_siblings, has_flat_opener,
-  no_flat_kinds_leave_the_table, wastes_no_flat_closer,
+  flat_rule_ignores_names, flat_rule_keeps_stretches, flat_rule_makes_siblings,
+  flat_rule_wastes_no_closer, has_flat_opener, no_flat_kinds_leave_the_table, wastes_no_flat_closer,
 }
 import ./indent_rules {
   follows_indentation, is_cut_only_at_dedents, keeps_lined_up_stretches, no_lines_leave_the_table,
@@ -240,8 +240,9 @@ pub fn nest_with_flat_kinds<Token: Any, Kind: Key + Copy>(
   proof flat_rule_keeps_stretches(links, given, is_flat)
   proof if is_balanced(given) { balanced_input_is_kept(links, given) }
   proof flat_rule_makes_siblings(links, given, flat_kinds, is_flat)
+  proof flat_rule_wastes_no_closer(links, given, flat_kinds, is_flat)
   proof if not has_flat_opener(given, is_flat) {
-    no_flat_kinds_leave_the_table(links, given, is_flat)
+    no_flat_kinds_leave_the_table(links, given, flat_kinds, is_flat)
   }
 
   Tree { tokens, diagnostics: diagnose(links), links }

@@ -20,9 +20,10 @@ pub proof fn flat_rule_ignores_names<A: Key, B: Key>(
   }
 
   prove every at, link in links {
-    is_table_link(before, flat_groups(before, is_flat, at), at, link)
+    is_flat_link(before, is_flat, flat_groups(before, is_flat, at), at, link)
   } by {
     step_ignores_names(before, after, flat_groups(after, is_flat, at), at)
+    partner_ignores_names(before, after, is_flat, flat_groups(after, is_flat, at), at)
   }
 }
 
@@ -42,6 +43,7 @@ proof fn flat_groups_ignore_names<A: Key, B: Key>(
     flat_groups_ignore_names(before, after, is_flat, count - 1)
     step_ignores_names(before, after, stack, count - 1)
     opener_ignores_names(before, after, is_flat, stack, count - 1)
+    partner_ignores_names(before, after, is_flat, stack, count - 1)
   }
 }
 
@@ -63,5 +65,22 @@ proof fn opener_ignores_names<A: Key, B: Key>(
     prove every end in innermost..=before.size {
       stack_from(before, innermost, end) == stack_from(after, innermost, end)
     }
+  }
+}
+
+proof fn partner_ignores_names<A: Key, B: Key>(
+  before: [Role<A>],
+  after: [Role<B>],
+  is_flat: [Bool],
+  stack: [Int],
+  at: Int,
+) {
+  require is_renaming(before, after), 0 <= at < before.size
+  require every open in stack { 0 <= open < before.size }
+
+  claim flat_partner(before, is_flat, stack, at) == flat_partner(after, is_flat, stack, at)
+
+  prove every open in stack {
+    fits(before[open], before[at]) == fits(after[open], after[at])
   }
 }

@@ -8,7 +8,8 @@ pub proof fn flat_rule_makes_siblings<Kind: Key>(
   flat_kinds: [Kind],
   is_flat: [Bool],
 ) {
-  require is_flat == roles.map(role => role is :opens(kind) and flat_kinds.has(kind))
+  require is_flat
+    == roles.map(role => role is :opens(kind) | :closes(kind) and flat_kinds.has(kind))
   require keeps_balanced_stretches(links, roles), ends_by_flat_rule(links, roles, is_flat)
   require is_well_nested(links, links.size)
 
@@ -17,6 +18,7 @@ pub proof fn flat_rule_makes_siblings<Kind: Key>(
   prove every inner in 0..roles.size {
     every outer in 0..inner {
       if is_flat[inner]
+          and roles[inner] is :opens(_)
           and is_same_kind(roles[outer], roles[inner])
           and links[outer] is :opener(:unclosed | :mismatched, end)
           and inner < end {

@@ -5,11 +5,19 @@ part of flat_rules
 pub proof fn no_flat_kinds_leave_the_table<Kind: Key>(
   links: [Link],
   roles: [Role<Kind>],
+  flat_kinds: [Kind],
   is_flat: [Bool],
 ) {
-  require not is_flat.has(true), closes_by_flat_rule(links, roles, is_flat)
+  require is_flat
+    == roles.map(role => role is :opens(kind) | :closes(kind) and flat_kinds.has(kind))
+  require not has_flat_opener(roles, is_flat), closes_by_flat_rule(links, roles, is_flat)
 
   claim follows_table(links, roles)
+
+  // A closer of a flat kind has no group to close.
+  prove every at in 0..roles.size {
+    flat_partner(roles, is_flat, flat_groups(roles, is_flat, at), at) is none
+  }
 
   prove every count in 0..=roles.size {
     flat_groups(roles, is_flat, count) == open_groups(roles, count)
