@@ -1,8 +1,8 @@
 // What "balanced" and "a simple stack" mean in the package's claims. None of this is compiled.
 
-part proofs/intact_groups
+part proofs/intact_groups, proofs/shelter
 
-import ./roles { Role, fits }
+import ./roles { Role, fits, is_renaming }
 
 // The positions of the openers on a simple stack after the first `count` tokens. It has no
 // recovery, so this is none once it has met a closer that doesn't fit its top.
@@ -51,9 +51,13 @@ pub spec fn is_intact<Kind: Key>(roles: [Role<Kind>], open: Int) -> Bool {
 pub spec fn is_sheltered<Kind: Key>(roles: [Role<Kind>], at: Int) -> Bool {
   roles.get(at) is some(:closes(_)) and any open in 0..at {
     any close in at + 1..roles.size {
-      fits(roles[open], roles[close])
-        and is_balanced(roles[open + 1..close])
-        and not fits(roles[open], roles[at])
+      is_balanced_pair(roles, open, close) and not fits(roles[open], roles[at])
     }
   }
+}
+
+spec fn is_balanced_pair<Kind: Key>(roles: [Role<Kind>], open: Int, close: Int) -> Bool {
+  require 0 <= open < close < roles.size
+
+  fits(roles[open], roles[close]) and is_balanced(roles[open + 1..close])
 }

@@ -6,8 +6,8 @@ part proofs/flat_closers, proofs/flat_renaming, proofs/flat_siblings, proofs/fla
 part proofs/no_flat_kinds
 
 import ./balance {
-  balances_by, intact_groups_balance, is_balanced, is_balanced_from, is_intact, is_simple_pair,
-  simple_stack, stack_from, stacks_agree,
+  intact_groups_balance, is_balanced, is_balanced_from, is_intact, is_simple_pair,
+  open_groups_balance, simple_stack, stack_from, stacks_agree,
 }
 import ./recovery {
   after_closer, follows_table, is_paired_within, is_table_link, keeps_balanced_stretches,

@@ -2,7 +2,7 @@
 
 part proofs/indent_balance, proofs/indent_renaming, proofs/indent_stretches, proofs/no_lines
 
-import ./balance { is_balanced, is_sheltered, is_simple_pair, simple_stack }
+import ./balance { is_balanced, is_sheltered, is_simple_pair, shelter_ignores_names, simple_stack }
 import ./lines { Indentation, indentation_at }
 import ./recovery {
   after_closer, follows_table, is_paired_within, is_short, is_table_link, open_count, open_groups,

@@ -1,6 +1,9 @@
 // Finds the groups that have no mistake in them, and the closers that those groups shelter.
 
-import ./balance { balances_by, intact_groups_balance, stack_from }
+import ./balance {
+  balances_by, intact_groups_balance, intact_groups_shelter, intact_stack_steps, is_intact_stack,
+  stack_from,
+}
 import ./roles { Role }
 
 // Returns, for each token, whether it opens a group whose span is balanced.
@@ -43,11 +46,24 @@ pub fn find_sheltered_closers(roles: [Role<Size>]) -> List<Bool> {
   is_intact = find_intact_groups(roles)
   var is_sheltered = List.filled(roles.size, false), stack = List<Intact>()
   for at, role in roles {
+    invariant is_intact_stack(roles, stack.map(group => group.open), at)
+    invariant every depth, group in stack {
+      group.is_in_other_kind
+        == any outer in 0..depth { roles[stack[outer].open] != roles[group.open] }
+    }
+
+    invariant every close, is_found in is_sheltered {
+      is_found == (close < at and balance.is_sheltered(roles, close))
+    }
+
+    proof intact_groups_balance(roles)
+    proof intact_stack_steps(roles, stack.map(group => group.open), at)
+    proof if role is :closes(_) { intact_groups_shelter(roles, at) }
     match role {
-      :opens(kind) if is_intact[at] => {
+      :opens(_) if is_intact[at] => {
         is_in_other_kind =
-          stack.last() is some(outer) and (outer.kind != kind or outer.is_in_other_kind)
-        stack.push(Intact { kind, is_in_other_kind })
+          stack.last() is some(outer) and (roles[outer.open] != role or outer.is_in_other_kind)
+        stack.push(Intact { open: at, is_in_other_kind })
       }
       // Inside an intact group, each closer closes the innermost group.
       :closes(_) => if stack.pop() is some(group) { is_sheltered[at] = group.is_in_other_kind }
@@ -59,4 +75,4 @@ pub fn find_sheltered_closers(roles: [Role<Size>]) -> List<Bool> {
 }
 
 // An intact group that's open, and whether an intact group of another kind is around it.
-data Intact { kind: Size, is_in_other_kind: Bool }
+data Intact { open: Size, is_in_other_kind: Bool }

@@ -81,33 +81,6 @@ proof fn stretch_is_innermost<Kind: Key>(
   }
 }
 
-// Each group that's open inside a balanced stretch has a balanced span.
-proof fn open_groups_balance<Kind: Key>(roles: [Role<Kind>], start: Int, end: Int, at: Int) {
-  require 0 <= start <= at <= end <= roles.size, is_balanced_from(roles, start, end)
-  decreases end - at
-
-  claim stack_from(roles, start, at) is some(stack)
-    and every open in stack { balances_by(roles, open, roles.size) }
-
-  if at < end {
-    open_groups_balance(roles, start, end, at + 1)
-    inner_stacks_agree(roles, start, at)
-  }
-}
-
-proof fn inner_stacks_agree<Kind: Key>(roles: [Role<Kind>], start: Int, at: Int) {
-  require 0 <= start <= at <= roles.size
-  decreases at
-
-  claim if stack_from(roles, start, at) is some(stack) {
-    every depth, open in stack {
-      roles[open] is :opens(_) and stack_from(roles, open, at) == stack[depth..]
-    }
-  }
-
-  if at > start { inner_stacks_agree(roles, start, at - 1) }
-}
-
 // Balanced input is one such stretch.
 pub proof fn balanced_input_is_kept<Kind: Key>(links: [Link], roles: [Role<Kind>]) {
   require keeps_balanced_stretches(links, roles), is_balanced(roles)

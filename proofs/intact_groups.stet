@@ -58,3 +58,30 @@ pub proof fn intact_groups_balance<Kind: Key>(roles: [Role<Kind>]) {
     stacks_agree(roles, open, end, end - open)
   }
 }
+
+// Each group that's open inside a balanced stretch has a balanced span.
+pub proof fn open_groups_balance<Kind: Key>(roles: [Role<Kind>], start: Int, end: Int, at: Int) {
+  require 0 <= start <= at <= end <= roles.size, is_balanced_from(roles, start, end)
+  decreases end - at
+
+  claim stack_from(roles, start, at) is some(stack)
+    and every open in stack { balances_by(roles, open, roles.size) }
+
+  if at < end {
+    open_groups_balance(roles, start, end, at + 1)
+    inner_stacks_agree(roles, start, at)
+  }
+}
+
+proof fn inner_stacks_agree<Kind: Key>(roles: [Role<Kind>], start: Int, at: Int) {
+  require 0 <= start <= at <= roles.size
+  decreases at
+
+  claim if stack_from(roles, start, at) is some(stack) {
+    every depth, open in stack {
+      roles[open] is :opens(_) and stack_from(roles, open, at) == stack[depth..]
+    }
+  }
+
+  if at > start { inner_stacks_agree(roles, start, at - 1) }
+}
