@@ -1,15 +1,20 @@
 // What README.md's rules for indentation mean in the package's claims. None of this is compiled.
 
 part proofs/indent_balance, proofs/indent_renaming, proofs/indent_stretches, proofs/no_lines
+part proofs/extra_closer
 
-import ./balance { is_balanced, is_sheltered, is_simple_pair, shelter_ignores_names, simple_stack }
+import ./balance {
+  has_one_extra_closer, intact_groups_shelter, is_balanced, is_balanced_from, is_sheltered,
+  is_simple_pair, open_groups_are_intact, shelter_ignores_names, simple_stack, stack_from,
+  stacks_agree,
+}
 import ./lines { Indentation, indentation_at }
 import ./recovery {
   after_closer, follows_table, is_paired_within, is_short, is_table_link, open_count, open_groups,
   shortage_ignores_names, spare_closers, step_ignores_names, unwound, verdict,
 }
 import ./roles { Role, fits, is_renaming }
-import ./shape { Link, is_never_cut_early, is_well_nested, suits_roles }
+import ./shape { Link, is_fault, is_never_cut_early, is_well_nested, suits_roles }
 
 // The first rule. This is the depth in the stack of the outer group that a closer lines up with, if
 // it may close that group.

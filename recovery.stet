@@ -2,9 +2,9 @@
 
 part proofs/renaming, proofs/stretches
 
-import ./balance { is_balanced, is_simple_pair, simple_stack }
+import ./balance { has_one_extra_closer, is_balanced, is_simple_pair, simple_stack }
 import ./roles { Role, fits, is_renaming }
-import ./shape { Link, is_well_nested, suits_roles }
+import ./shape { Link, is_fault, is_well_nested, suits_roles }
 
 // What becomes of a closer.
 pub type Verdict = closes | mismatched | stray

@@ -14,10 +14,11 @@ import ./flat_rules {
 }
 import ./indent_rules {
   follows_indentation, is_cut_only_at_dedents, keeps_lined_up_stretches, no_lines_leave_the_table,
-  rules_ignore_names, rules_keep_stretches, swallows_no_dedent,
+  rules_blame_one_closer, rules_ignore_names, rules_keep_stretches, swallows_no_dedent,
 }
 import ./recovery {
-  follows_table, keeps_balanced_stretches, table_ignores_names, table_keeps_stretches,
+  follows_table, keeps_balanced_stretches, stretches_leave_one_fault, table_ignores_names,
+  table_keeps_stretches,
 }
 import ./shape { Link, is_fault, is_never_cut_early, is_well_nested, suits_roles }
 import ./dedents
@@ -146,6 +147,7 @@ pub fn nest<Token: Any, Kind: Key>(
   links = nesting.link(numbered)
   proof table_ignores_names(links, given, numbered.roles)
   proof table_keeps_stretches(links, given)
+  proof if has_one_extra_closer(given) { stretches_leave_one_fault(links, given) }
   Tree { tokens, diagnostics: diagnose(links), links }
 }
 
@@ -189,6 +191,7 @@ pub fn nest_by_indentation<Token: Any, Kind: Key>(
   dedents.end_unclosed_groups(edit links, starts)
   proof rules_ignore_names(links, given, numbered.roles, starts)
   proof rules_keep_stretches(links, given, starts)
+  proof if has_one_extra_closer(given) { rules_blame_one_closer(links, given, starts) }
   proof if starts.all(start => start is none) { no_lines_leave_the_table(links, given, starts) }
   Tree { tokens, diagnostics: diagnose(links), links }
 }
@@ -238,6 +241,7 @@ pub fn nest_with_flat_kinds<Token: Any, Kind: Key + Copy>(
   links = nesting.link_with_flat_kinds(numbered, is_flat)
   proof flat_rule_ignores_names(links, given, numbered.roles, is_flat)
   proof flat_rule_keeps_stretches(links, given, is_flat)
+  proof if has_one_extra_closer(given) { stretches_leave_one_fault(links, given) }
   proof if is_balanced(given) { balanced_input_is_kept(links, given) }
   proof flat_rule_makes_siblings(links, given, flat_kinds, is_flat)
   proof flat_rule_wastes_no_closer(links, given, flat_kinds, is_flat)
