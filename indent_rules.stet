@@ -11,7 +11,7 @@ import ./balance {
 import ./lines { Indentation, indentation_at }
 import ./recovery {
   after_closer, follows_table, is_paired_within, is_short, is_table_link, open_count, open_groups,
-  shortage_ignores_names, spare_closers, step_ignores_names, unwound, verdict,
+  spare_closers, step_ignores_names, unwound, verdict,
 }
 import ./roles { Role, fits, is_renaming }
 import ./shape { Link, is_fault, is_never_cut_early, is_well_nested, suits_roles }

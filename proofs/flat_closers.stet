@@ -21,8 +21,5 @@ pub proof fn flat_rule_wastes_no_closer<Kind: Key>(
         links[at] is :closer(_)
       }
     }
-  } by {
-    prove flat_groups(roles, is_flat, at).has(open)
-    prove flat_partner(roles, is_flat, flat_groups(roles, is_flat, at), at) is not none
   }
 }

@@ -79,8 +79,4 @@ proof fn partner_ignores_names<A: Key, B: Key>(
   require every open in stack { 0 <= open < before.size }
 
   claim flat_partner(before, is_flat, stack, at) == flat_partner(after, is_flat, stack, at)
-
-  prove every open in stack {
-    fits(before[open], before[at]) == fits(after[open], after[at])
-  }
 }

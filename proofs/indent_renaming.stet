@@ -59,7 +59,6 @@ proof fn guided_step_ignores_names<A: Key, B: Key>(
   claim unwound(before, stack, at) == unwound(after, stack, at)
 
   step_ignores_names(before, after, stack, at)
-  shortage_ignores_names(before, after, stack, at, at)
   shelter_ignores_names(before, after, at)
   prove every open in stack {
     fits(before[open], before[at]) == fits(after[open], after[at])

@@ -54,7 +54,7 @@ pub proof fn step_ignores_names<A: Key, B: Key>(
   }
 }
 
-pub proof fn shortage_ignores_names<A: Key, B: Key>(
+proof fn shortage_ignores_names<A: Key, B: Key>(
   before: [Role<A>],
   after: [Role<B>],
   stack: [Int],

@@ -49,12 +49,7 @@ pub proof fn open_groups_are_intact<Kind: Key>(roles: [Role<Kind>], end: Int, co
   claim stack_from(roles, 0, count) is some(stack) and is_intact_stack(roles, stack, count)
 
   open_groups_balance(roles, 0, end, count)
-  if count > 0 {
-    open_groups_are_intact(roles, end, count - 1)
-    if stack_from(roles, 0, count - 1) is some(stack) {
-      intact_stack_steps(roles, stack, count - 1)
-    }
-  }
+  if count > 0 { open_groups_are_intact(roles, end, count - 1) }
 }
 
 pub proof fn intact_groups_shelter<Kind: Key>(roles: [Role<Kind>], at: Int) {

@@ -49,20 +49,4 @@ pub proof fn stretches_leave_one_fault<Kind: Key>(links: [Link], roles: [Role<Ki
   require keeps_balanced_stretches(links, roles), has_one_extra_closer(roles)
 
   claim links.count(link => is_fault(link)) == 1
-
-  prove every extra in 0..roles.size {
-    if roles[extra] is :closes(_)
-        and is_balanced(roles[..extra])
-        and is_balanced(roles[extra + 1..]) {
-      links.count(link => is_fault(link)) == 1
-    }
-  } by {
-    prove every at in 0..extra { is_paired_within(links, roles, 0, extra, at) }
-    prove every at in extra + 1..roles.size {
-      is_paired_within(links, roles, extra + 1, roles.size, at)
-    }
-
-    prove every at, link in links { is_fault(link) == (at == extra) }
-    count_differs_at(links, extra, link => is_fault(link), _ => false)
-  }
 }
