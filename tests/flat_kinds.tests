@@ -103,6 +103,12 @@ test "a frame with a mistake in it is ended, even if a later closer could have c
   expect tree.diagnostics == [:unclosed(0), :stray(3), :stray(4)]
 }
 
+test "in a frame that lost its end, a call that lost its beginning ends the frame" {
+  tree = frames(`{)[][]{}`)
+  expect spans(tree) == "0..2 mismatched, 2..4 closed, 4..6 closed, 6..8 closed"
+  expect tree.diagnostics == [:mismatched(0, 1)]
+}
+
 test "a kind may be named twice, or never turn up" {
   expect outline(flat_tree_of("(a(b", "<(x(")) == `{(a?}{(b?}`
 }

@@ -43,6 +43,12 @@ test "no closer is too deep at any depth in a balanced block of another kind" {
   expect tree.diagnostics == [:stray(9)]
 }
 
+test "a sheltered closer still closes the outer group that it lines up with" {
+  tree = nested(`0: ( / 2: { ( / 0: ) }`)
+  expect spans(tree) == "0..4 closed, 1..3 unclosed, 2..3 unclosed"
+  expect tree.diagnostics == [:unclosed(1), :unclosed(2), :stray(4)]
+}
+
 test "a closer can be too deep in a block that isn't balanced" {
   tree = nested(`0: { / 2: f ( / 6: a / 6: ) / 2: ) / 0: }`)
   expect spans(tree) == "0..7 closed, 2..6 closed"
@@ -116,6 +122,20 @@ test "an unclosed group inside a closed one goes by its own indentation" {
 test "with no such line, an unclosed group ends at an outer closer or the end of the input" {
   expect spans(nested(`0: [ ( / 2: a ] b / 0: c`)) == "0..4 closed, 1..3 unclosed"
   expect spans(nested(`0: ( / 2: a / 1: b`)) == "0..3 unclosed"
+}
+
+test "a closer that's indented with its arguments can take the blame for a later mistake" {
+  tree = nested(`0: f ( / 4: a / 4: ) / 0: { / 2: b ) / 0: }`)
+  expect spans(tree) == "1..7 closed, 4..6 unclosed"
+  expect tree.diagnostics == [:stray(3), :unclosed(4), :stray(7)]
+}
+
+test "an unclosed block that opens on a continuation line gets none of its body" {
+  expect spans(nested(`0: f ( a / 7: b ) { / 2: c / 2: d / 0: e`)) == "1..5 closed, 5..6 unclosed"
+}
+
+test "an unclosed block that starts with an unindented line gets none of its body" {
+  expect spans(nested(`0: class { / 0: public / 2: a / 2: b / 0: c`)) == "1..2 unclosed"
 }
 
 test "tokens before the first line's start are indented 0" {
