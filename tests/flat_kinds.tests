@@ -74,6 +74,29 @@ test "the first of two end markers ends a frame, if its kind is flat" {
   expect unnamed.diagnostics == [:stray(2)]
 }
 
+test "the closer of a group around a frame can end the frame" {
+  tree = frames(`({a)}`)
+  expect spans(tree) == "0..4 closed, 1..3 unclosed"
+  expect tree.diagnostics == [:unclosed(1), :stray(4)]
+}
+
+test "a frame's end marker keeps the mistakes inside the frame" {
+  tree = frames(`{(][}a`)
+  expect spans(tree) == "0..5 closed, 1..3 mismatched, 3..4 unclosed"
+  expect tree.diagnostics == [:mismatched(1, 2), :unclosed(3)]
+  expect tree.roots().list() == [:group(try tree.group_at(0)), :leaf(5)]
+}
+
+test "a closer that the table would call stray ends a frame, if its own kind is flat too" {
+  tree = flat_tree_of(`[{]}]`, `{[`)
+  expect spans(tree) == "0..3 closed, 1..2 unclosed"
+  expect tree.diagnostics == [:unclosed(1), :stray(3), :stray(4)]
+
+  by_table = frames(`[{]}]`)
+  expect spans(by_table) == "0..5 closed, 1..4 closed"
+  expect by_table.diagnostics == [:stray(2)]
+}
+
 test "an end marker goes by the table if no frame is open" {
   tree = frames(`(}a{}`)
   expect spans(tree) == "0..2 mismatched, 3..5 closed"

@@ -43,6 +43,12 @@ test "no closer is too deep at any depth in a balanced block of another kind" {
   expect tree.diagnostics == [:stray(9)]
 }
 
+test "an earlier mistake takes no shelter from a closer" {
+  tree = nested(`0: ) / 0: [ / 2: ( / 6: ) / 0: ] / 0: ( / 4: ) / 0: )`)
+  expect spans(tree) == "1..5 closed, 2..4 closed, 5..8 closed"
+  expect tree.diagnostics == [:stray(0), :stray(6)]
+}
+
 test "a sheltered closer still closes the outer group that it lines up with" {
   tree = nested(`0: ( / 2: { ( / 0: ) }`)
   expect spans(tree) == "0..4 closed, 1..3 unclosed, 2..3 unclosed"
@@ -103,6 +109,13 @@ test "what follows unclosed groups belongs to the group around them" {
   expect spans(tree) == "0..7 closed, 2..5 unclosed, 3..5 unclosed"
   expect tree.children(try tree.group_at(0)).has(:leaf(5))
   expect tree.diagnostics == [:unclosed(2), :unclosed(3)]
+}
+
+test "an unclosed block with a mismatch in it still ends by its indentation" {
+  tree = nested(`0: { / 2: { / 4: f ( a ] / 2: b / 0: }`)
+  expect spans(tree) == "0..8 closed, 1..6 unclosed, 3..6 mismatched"
+  expect tree.diagnostics == [:unclosed(1), :mismatched(3, 5)]
+  expect tree.children(try tree.group_at(0)).list() == [:group(try tree.group_at(1)), :leaf(6)]
 }
 
 test "an unclosed group's end doesn't cut through a closed or mismatched group" {

@@ -1,4 +1,4 @@
-import token_trees { Role, nest }
+import token_trees { Role, nest, nest_by_indentation }
 import ./helpers { Symbol, char_role, outline, text_of, tree_of }
 
 test "nest asks about each token once, in order" (symbols: List<Symbol>) {
@@ -10,6 +10,35 @@ test "nest asks about each token once, in order" (symbols: List<Symbol>) {
   })
 
   expect asked == positions
+}
+
+// Two closures can't both change one variable, so they share their log through a port.
+port Questions {
+  record(question: Str)
+}
+
+type QuestionLog { asked: List<Text> = [] }
+
+QuestionLog is Questions {
+  fn record(edit self, question: Str) { @asked.push(question) }
+}
+
+test "every role is asked for before any indentation" with Questions = QuestionLog {} {
+  chars = "(a)".char_list()
+  _ = nest_by_indentation(
+    [0, 1, 2],
+    at => {
+      Questions.record("role {at}")
+      char_role(chars[at])
+    },
+    at => {
+      Questions.record("indentation {at}")
+      if at == 0 { 0 } else { none }
+    },
+  )
+
+  expect Questions.asked
+    == ["role 0", "role 1", "role 2", "indentation 0", "indentation 1", "indentation 2"]
 }
 
 test "role_of may keep state, to choose whether a bar opens or closes" {
