@@ -271,13 +271,7 @@ fn Builder.end_groups_of(edit self, kind: Size) {
   claim @repairs() == (old self).repairs() + old @stack.size - @stack.size
   claim @stack.size < old @stack.size or @links == old @links
 
-  while @open_counts[kind] > 0 {
-    // The loop never goes past the outermost group of the kind.
-    invariant depth <= @stack.size <= old @stack.size and @stack == (old @stack)[..@stack.size]
-    decreases @stack.size
-
-    @end_group(:unclosed)
-  }
+  @unwind(:past_every(kind))
 }
 
 // Returns the depth of the nearest open group of a kind. It searches only the groups that closing
@@ -367,26 +361,76 @@ fn Builder.close_group_at(edit self, depth: Size) {
   claim @repairs() == (old self).repairs() + old @stack.size - depth - 1
   claim if is_never_cut_early(old @links, @roles.size) { is_never_cut_early(@links, @roles.size) }
 
-  while @stack.size > depth + 1 {
-    invariant @roles == old @roles and @links.size == at
-    invariant @open_counts.size == old @open_counts.size
-    invariant depth < @stack.size <= old @stack.size and @stack == (old @stack)[..@stack.size]
-    invariant @repairs() == (old self).repairs() + old @stack.size - @stack.size
-    invariant ends_only_here(old @links, @links, @roles.size)
-    invariant every open, link in @links {
-      link == (old @links)[open]
-        or (link is :opener(:unclosed, end)
-          and end == at
-          and (old @links)[open] is :opener(_, _)
-          and every outer in @stack { outer.at < open })
-    }
+  @unwind(:to_depth(depth))
+  @end_group(:closed)
+}
 
+// How far to unwind the stack. The last two aren't given as a depth, since searching for one first
+// is slower.
+type Goal =
+  | to_depth(Size)    // The group at this depth becomes the innermost.
+  | to_nearest(Size)  // The nearest group of this kind becomes the innermost.
+  | past_every(Size)  // No group of this kind stays open.
+
+// Ends the innermost groups just before the next token, unclosed, until it has reached a goal. A
+// group leaves the stack only once, so all of these loops together take linear time. It's inline so
+// that each caller's loop tests just its own goal.
+inline fn Builder.unwind(edit self, goal: Goal) {
+  proved require @links.size < @roles.size and @can_reach(goal)
+
+  spec kept = (old self).groups_kept(goal)
+
+  claim @stack.size == kept and @is_unwound_from(old self)
+
+  while not @has_reached(goal) {
+    invariant kept <= @stack.size and @is_unwound_from(old self)
     decreases @stack.size
 
     @end_group(:unclosed)
   }
+}
 
-  @end_group(:closed)
+inline fn Builder.has_reached(self, goal: Goal) -> Bool {
+  match goal {
+    :to_depth(depth) => @stack.size <= depth + 1
+    :to_nearest(kind) => @stack.last()?.kind == kind
+    :past_every(kind) => @open_counts[kind] == 0
+  }
+}
+
+spec fn Builder.can_reach(self, goal: Goal) -> Bool {
+  match goal {
+    :to_depth(depth) => depth < @stack.size
+    :to_nearest(kind) => @stack.any(open => open.kind == kind)
+    :past_every(kind) => kind < @open_counts.size
+  }
+}
+
+// How many groups are still open once a goal is reached.
+spec fn Builder.groups_kept(self, goal: Goal) -> Int {
+  match goal {
+    :to_depth(depth) => depth + 1
+    :to_nearest(kind) => (@stack.find_last_where(open => open.kind == kind) else 0) + 1
+    :past_every(kind) => @stack.find_where(open => open.kind == kind) else @stack.size
+  }
+}
+
+// Whether all that has changed is that some of the innermost groups now end before the next token.
+spec fn Builder.is_unwound_from(self, before: Builder) -> Bool {
+  @roles == before.roles
+    and @links.size == before.links.size
+    and @open_counts.size == before.open_counts.size
+    and @stack.size <= before.stack.size
+    and @stack == before.stack[..@stack.size]
+    and @repairs() == before.repairs() + before.stack.size - @stack.size
+    and ends_only_here(before.links, @links, @roles.size)
+    and every open, link in @links {
+      link == before.links[open]
+        or (link is :opener(:unclosed, end)
+          and end == @links.size
+          and before.links[open] is :opener(_, _)
+          and every outer in @stack { outer.at < open })
+    }
 }
 
 // This is the recovery rule. A closer that doesn't fit the innermost group may cut it short only if
@@ -414,28 +458,8 @@ inline fn Builder.add_closer(edit self, kind: Size, supply: Supply) {
   if innermost.kind == kind {
     @end_group(:closed)
   } else if @is_short_of_closers(kind, supply) {
-    // A group leaves the stack only once, so all of these loops together take linear time.
-    while @stack[@stack.size - 1].kind != kind {
-      invariant @roles == old @roles and @links.size == old @links.size
-      invariant @open_counts.size == old @open_counts.size and @open_counts[kind] > 0
-      invariant @repairs() > 0 or identical(@stack, old @stack)
-      invariant unwound(@roles, @openers(), at) == unwound(@roles, before, at)
-      invariant @repairs() >= (old self).repairs()
-      invariant ends_only_here(old @links, @links, @roles.size)
-      invariant @stack.size <= old @stack.size and @stack == (old @stack)[..@stack.size]
-      invariant every open, link in @links {
-        link == (old @links)[open]
-          or (link is :opener(:unclosed, end)
-            and end == at
-            and (old @links)[open] is :opener(_, _)
-            and every outer in @stack { outer.at < open })
-      }
-
-      decreases @stack.size
-
-      @end_group(:unclosed)
-    }
-
+    proof table_unwinds_to_nearest(@roles, before, at, @groups_kept(:to_nearest(kind)) - 1)
+    @unwind(:to_nearest(kind))
     prove @openers() == unwound(@roles, before, at)
     @end_group(:closed)
   } else if @is_short_of_closers(innermost.kind, supply) {
@@ -549,4 +573,16 @@ proof fn margins_agree(
     open_count(roles, stack[..depth], closer.kind)
       == margins.groups[..depth].count(outer => outer.margin.kind == closer.kind)
   }
+}
+
+// The table unwinds the stack as far as the nearest group that a closer fits.
+proof fn table_unwinds_to_nearest(roles: [Role<Size>], stack: [Int], at: Int, depth: Int) {
+  require 0 <= at < roles.size, every open in stack { 0 <= open < roles.size }
+  require 0 <= depth < stack.size, fits(roles[stack[depth]], roles[at])
+  require every inner in depth + 1..stack.size { not fits(roles[stack[inner]], roles[at]) }
+  decreases stack.size
+
+  claim unwound(roles, stack, at) == stack[..depth + 1]
+
+  if depth + 1 < stack.size { table_unwinds_to_nearest(roles, popped(stack), at, depth) }
 }
