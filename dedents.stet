@@ -3,9 +3,11 @@
 
 part proofs/limits
 
-import ./indent_rules { ends_at_dedent, is_cut_only_at_dedents, is_dedent, swallows_no_dedent }
 import ./lines { Indentation, indentation_at }
 import ./shape { Link, has_same_pairs, is_never_cut_early, is_well_nested }
+import ./specs/indentation_rules {
+  ends_at_dedent, is_cut_only_at_dedents, is_dedent, swallows_no_dedent,
+}
 
 // A group around the token that's being read.
 data Enclosing {

@@ -1,10 +1,10 @@
 // Finds the groups that have no mistake in them, and the closers that those groups shelter.
 
-import ./balance {
+import ./roles { Role }
+import ./specs/balance {
   balances_by, intact_groups_balance, intact_groups_shelter, intact_stack_steps, is_intact_stack,
   stack_from,
 }
-import ./roles { Role }
 
 // Returns, for each token, whether it opens a group whose span is balanced.
 pub fn find_intact_groups(roles: [Role<Size>]) -> List<Bool> {

@@ -4,24 +4,24 @@
 part nesting/recovery, nesting/indentation, nesting/flat_kinds
 part proofs/builder
 
-import ./balance { is_balanced, is_simple_pair, simple_stack }
-import ./flat_rules {
-  around_opener, closes_by_flat_rule, ends_by_flat_rule, flat_groups, flat_partner, has_flat_opener,
-}
-import ./indent_rules {
-  after_guided_closer, follows_indentation, guided_groups, is_guided_link, lined_up,
-  rules_spare_balanced_input,
-}
 import ./intact { find_intact_groups, find_sheltered_closers }
 import ./lines { Indentation, indentation_at }
 import ./margins { Margin, Margins }
-import ./recovery {
-  after_closer, follows_table, is_table_link, open_count, open_groups, popped, spare_closers,
-  unwound,
-}
 import ./roles { Numbered, Role, fits }
 import ./shape { Ending, Link, is_fault, is_never_cut_early, is_well_nested, suits_roles }
 import ./supply { Supply }
+import ./specs/balance { is_balanced, is_simple_pair, simple_stack }
+import ./specs/flat_rules {
+  around_opener, closes_by_flat_rule, ends_by_flat_rule, flat_groups, flat_partner, has_flat_opener,
+}
+import ./specs/indentation_rules {
+  after_guided_closer, follows_indentation, guided_groups, is_guided_link, lined_up,
+  rules_spare_balanced_input,
+}
+import ./specs/recovery_rules {
+  after_closer, follows_table, is_table_link, open_count, open_groups, popped, spare_closers,
+  unwound,
+}
 
 // A group that hasn't ended yet.
 data Open { at: Size, kind: Size }

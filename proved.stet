@@ -1,10 +1,10 @@
 // This file is only here for its proofs, and the package's users can't import it.
 
-import ./indent_rules { table_decides_the_tree }
-import ./tidy { deletion_keeps_partners, is_deletion, is_tidy, keeps_partners }
 import ./token_trees {
   Group, Indentation, Node, Role, Tree, nest, nest_by_indentation, nest_with_flat_kinds,
 }
+import ./specs/recovery_rules { table_decides_the_tree }
+import ./specs/tidy { deletion_keeps_partners, is_deletion, is_tidy, keeps_partners }
 
 // A generic function is proved for the types that it's given. Here each token is its own role, so
 // the proofs cover every run of roles.

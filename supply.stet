@@ -1,8 +1,8 @@
 // The lookahead that guides recovery: for each kind, how many closers are still to come for the
 // groups that are open now.
 
-import ./recovery { spare_closers }
 import ./roles { Numbered, Role }
+import ./specs/recovery_rules { spare_closers }
 
 pub type Supply {
   // For each kind, the closers ahead that no opener ahead will take. Other kinds are ignored.

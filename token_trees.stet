@@ -6,25 +6,25 @@ pub module
 
 must not panic
 
-import ./balance { has_one_extra_closer, is_balanced, is_simple_pair, simple_stack }
-import ./flat_rules {
-  adopts_no_sibling, balanced_input_is_kept, closes_by_flat_rule, ends_by_flat_rule,
-  flat_rule_ignores_names, flat_rule_keeps_stretches, flat_rule_makes_siblings,
-  flat_rule_wastes_no_closer, has_flat_opener, no_flat_kinds_leave_the_table, wastes_no_flat_closer,
-}
-import ./indent_rules {
-  follows_indentation, is_cut_only_at_dedents, keeps_lined_up_stretches, no_lines_leave_the_table,
-  rules_blame_one_closer, rules_ignore_names, rules_keep_stretches, swallows_no_dedent,
-}
-import ./recovery {
-  follows_table, keeps_balanced_stretches, stretches_leave_one_fault, table_ignores_names,
-  table_keeps_stretches,
-}
-import ./shape { Link, is_fault, is_never_cut_early, is_well_nested, suits_roles }
 import ./dedents
 import ./lines
 import ./nesting
 import ./roles
+import ./shape { Link, is_fault, is_never_cut_early, is_well_nested, suits_roles }
+import ./specs/balance { has_one_extra_closer, is_balanced, is_simple_pair, simple_stack }
+import ./specs/flat_rules {
+  adopts_no_sibling, balanced_input_is_kept, closes_by_flat_rule, ends_by_flat_rule,
+  flat_rule_ignores_names, flat_rule_keeps_stretches, flat_rule_makes_siblings,
+  flat_rule_wastes_no_closer, has_flat_opener, no_flat_kinds_leave_the_table, wastes_no_flat_closer,
+}
+import ./specs/indentation_rules {
+  follows_indentation, is_cut_only_at_dedents, keeps_lined_up_stretches, no_lines_leave_the_table,
+  rules_blame_one_closer, rules_ignore_names, rules_keep_stretches, swallows_no_dedent,
+}
+import ./specs/recovery_rules {
+  follows_table, keeps_balanced_stretches, stretches_leave_one_fault, table_ignores_names,
+  table_keeps_stretches,
+}
 
 // What a token does: `:opens(kind)`, `:closes(kind)` or `:ordinary`. A closer fits an opener if
 // their kinds are equal.

@@ -2,13 +2,13 @@
 
 part proofs/partners, proofs/deletion
 
-import ./indent_rules {
+import ../lines { Indentation, indentation_at }
+import ../roles { Role, fits }
+import ../shape { Link, is_fault, is_well_nested, suits_roles }
+import ./indentation_rules {
   after_guided_closer, follows_indentation, guided_groups, is_guided_link, lined_up, lines_up,
 }
-import ./lines { Indentation, indentation_at }
-import ./recovery { open_count, spare_closers, unwound }
-import ./roles { Role, fits }
-import ./shape { Link, is_fault, is_well_nested, suits_roles }
+import ./recovery_rules { open_count, spare_closers, unwound }
 
 // Whether a tree has no faults, and every group that spans lines has a closer that starts a line,
 // indented as the group is, with each line between indented more.

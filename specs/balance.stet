@@ -2,7 +2,7 @@
 
 part proofs/intact_groups, proofs/shelter
 
-import ./roles { Role, fits, is_renaming }
+import ../roles { Role, fits, is_renaming }
 
 // The positions of the openers on a simple stack after the first `count` tokens. It has no
 // recovery, so this is none once it has met a closer that doesn't fit its top.

@@ -1,20 +1,20 @@
 // What README.md's rules for indentation mean in the package's claims. None of this is compiled.
 
-part proofs/indent_balance, proofs/indent_renaming, proofs/indent_stretches, proofs/no_lines
-part proofs/extra_closer
+part proofs/indentation_balance, proofs/indentation_renaming, proofs/indentation_stretches
+part proofs/no_lines, proofs/extra_closer
 
+import ../lines { Indentation, indentation_at }
+import ../roles { Role, fits, is_renaming }
+import ../shape { Link, is_fault, is_never_cut_early, is_well_nested, suits_roles }
 import ./balance {
   has_one_extra_closer, intact_groups_shelter, is_balanced, is_balanced_from, is_sheltered,
   is_simple_pair, open_groups_are_intact, shelter_ignores_names, simple_stack, stack_from,
   stacks_agree,
 }
-import ./lines { Indentation, indentation_at }
-import ./recovery {
+import ./recovery_rules {
   after_closer, follows_table, is_paired_within, is_short, is_table_link, open_count, open_groups,
   spare_closers, step_ignores_names, unwound, verdict,
 }
-import ./roles { Role, fits, is_renaming }
-import ./shape { Link, is_fault, is_never_cut_early, is_well_nested, suits_roles }
 
 // The first rule. This is the depth in the stack of the outer group that a closer lines up with, if
 // it may close that group.

@@ -5,16 +5,16 @@
 part proofs/flat_closers, proofs/flat_renaming, proofs/flat_siblings, proofs/flat_stretches
 part proofs/no_flat_kinds
 
+import ../roles { Role, fits, is_renaming, is_same_kind }
+import ../shape { Link, is_fault, is_well_nested, suits_roles }
 import ./balance {
   intact_groups_balance, is_balanced, is_balanced_from, is_intact, is_simple_pair,
   open_groups_balance, simple_stack, stack_from, stacks_agree,
 }
-import ./recovery {
+import ./recovery_rules {
   after_closer, follows_table, is_paired_within, is_table_link, keeps_balanced_stretches,
   open_groups, step_ignores_names,
 }
-import ./roles { Role, fits, is_renaming, is_same_kind }
-import ./shape { Link, is_fault, is_well_nested, suits_roles }
 
 pub spec fn has_flat_opener<Kind: Key>(roles: [Role<Kind>], is_flat: [Bool]) -> Bool {
   any at, role in roles { role is :opens(_) and is_flat.get(at) == true }

@@ -1,6 +1,6 @@
 // Why the tree is `nest`'s if no token starts a line.
 
-part of indent_rules
+part of indentation_rules
 
 pub proof fn no_lines_leave_the_table<Kind: Key>(
   links: [Link],
@@ -15,19 +15,4 @@ pub proof fn no_lines_leave_the_table<Kind: Key>(
   prove every count in 0..=roles.size {
     guided_groups(roles, starts, count) == open_groups(roles, count)
   }
-}
-
-// The table leaves no choice, so two trees that follow it are the same.
-pub proof fn table_decides_the_tree<Kind: Key>(a: [Link], b: [Link], roles: [Role<Kind>]) {
-  require a.size == roles.size, b.size == roles.size
-  require is_well_nested(a, a.size),
-    suits_roles(a, roles),
-    follows_table(a, roles),
-    is_never_cut_early(a, a.size)
-  require is_well_nested(b, b.size),
-    suits_roles(b, roles),
-    follows_table(b, roles),
-    is_never_cut_early(b, b.size)
-
-  claim a == b
 }

@@ -1,6 +1,6 @@
 // Why no indentation can spoil balanced input.
 
-part of indent_rules
+part of indentation_rules
 
 // In balanced input each open group needs one of the later closers, so neither rule applies.
 pub proof fn rules_spare_balanced_input<Kind: Key>(

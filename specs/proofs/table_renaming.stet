@@ -1,6 +1,6 @@
 // Why it's safe to number the caller's kinds before recovery looks at them.
 
-part of recovery
+part of recovery_rules
 
 // The table does the same whatever the kinds are called.
 pub proof fn table_ignores_names<A: Key, B: Key>(

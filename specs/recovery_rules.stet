@@ -1,10 +1,10 @@
 // What README.md's recovery table means in the package's claims. None of this is compiled.
 
-part proofs/renaming, proofs/stretches
+part proofs/table_renaming, proofs/table_stretches, proofs/table_uniqueness
 
+import ../roles { Role, fits, is_renaming }
+import ../shape { Link, is_fault, is_never_cut_early, is_well_nested, suits_roles }
 import ./balance { has_one_extra_closer, is_balanced, is_simple_pair, simple_stack }
-import ./roles { Role, fits, is_renaming }
-import ./shape { Link, is_fault, is_well_nested, suits_roles }
 
 // What becomes of a closer.
 pub type Verdict = closes | mismatched | stray

@@ -1,6 +1,6 @@
 // Why the rules for indentation leave a balanced stretch alone, if its closers line up.
 
-part of indent_rules
+part of indentation_rules
 
 pub proof fn rules_keep_stretches<Kind: Key>(
   links: [Link],

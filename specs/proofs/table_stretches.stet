@@ -1,6 +1,6 @@
 // Why the table leaves a balanced stretch alone.
 
-part of recovery
+part of recovery_rules
 
 pub proof fn table_keeps_stretches<Kind: Key>(links: [Link], roles: [Role<Kind>]) {
   require links.size == roles.size and is_well_nested(links, links.size)

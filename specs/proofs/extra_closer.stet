@@ -2,7 +2,7 @@
 // stray in its place. Only a closer whose open groups are all of the extra one's kind can be too
 // deep. Each of those groups then takes the next closer out, and the outermost takes the extra one.
 
-part of indent_rules
+part of indentation_rules
 
 pub proof fn rules_blame_one_closer<Kind: Key>(
   links: [Link],

@@ -1,6 +1,6 @@
 // Why it's safe to number the caller's kinds before the rules for indentation look at them.
 
-part of indent_rules
+part of indentation_rules
 
 pub proof fn rules_ignore_names<A: Key, B: Key>(
   links: [Link],
