@@ -15,8 +15,8 @@ import ./specs/flat_rules {
   around_opener, closes_by_flat_rule, ends_by_flat_rule, flat_groups, flat_partner, has_flat_opener,
 }
 import ./specs/indentation_rules {
-  after_guided_closer, follows_indentation, guided_groups, is_guided_link, lined_up,
-  rules_spare_balanced_input,
+  after_indentation_closer, follows_indentation, indentation_groups,
+  indentation_spares_balanced_input, is_indentation_link, lined_up,
 }
 import ./specs/recovery_rules {
   after_closer, follows_table, is_table_link, open_count, open_groups, popped, spare_closers,

@@ -53,14 +53,16 @@ pub fn nest_flat_names(take tokens: List<Role<Text>>, flat_kinds: [Text]) -> Tre
   nest_with_flat_kinds(tokens, token => token, flat_kinds)
 }
 
-// If no token starts a line, both ways of nesting give the same tree.
-pub fn nest_both_ways(tokens: List<Role<Int>>) -> (Tree<Role<Int>>, Tree<Role<Int>>) {
+// If no token starts a line, the tree is `nest`'s.
+pub fn nest_with_and_without_indentation(
+  tokens: List<Role<Int>>,
+) -> (Tree<Role<Int>>, Tree<Role<Int>>) {
   claim identical(result.0, result.1)
 
   plain = nest(tokens, token => token)
-  guided = nest_by_indentation(tokens, token => token, _ => none)
-  proof table_decides_the_tree(plain.shape(), guided.shape(), tokens.map(token => token))
-  (plain, guided)
+  indented = nest_by_indentation(tokens, token => token, _ => none)
+  proof table_decides_the_tree(plain.shape(), indented.shape(), tokens.map(token => token))
+  (plain, indented)
 }
 
 // If no kind is named as flat, or none that any token opens, the tree is `nest`'s.

@@ -18,8 +18,9 @@ import ./specs/flat_rules {
   flat_rule_wastes_no_closer, has_flat_opener, no_flat_kinds_leave_the_table, wastes_no_flat_closer,
 }
 import ./specs/indentation_rules {
-  follows_indentation, is_cut_only_at_dedents, keeps_lined_up_stretches, no_lines_leave_the_table,
-  rules_blame_one_closer, rules_ignore_names, rules_keep_stretches, swallows_no_dedent,
+  follows_indentation, indentation_blames_one_closer, indentation_ignores_names,
+  indentation_keeps_stretches, is_cut_only_at_dedents, keeps_lined_up_stretches,
+  no_lines_leave_the_table, swallows_no_dedent,
 }
 import ./specs/recovery_rules {
   follows_table, keeps_balanced_stretches, stretches_leave_one_fault, table_ignores_names,
@@ -189,9 +190,9 @@ pub fn nest_by_indentation<Token: Any, Kind: Key>(
 
   var links = nesting.link_by_indentation(numbered, starts)
   dedents.end_unclosed_groups(edit links, starts)
-  proof rules_ignore_names(links, given, numbered.roles, starts)
-  proof rules_keep_stretches(links, given, starts)
-  proof if has_one_extra_closer(given) { rules_blame_one_closer(links, given, starts) }
+  proof indentation_ignores_names(links, given, numbered.roles, starts)
+  proof indentation_keeps_stretches(links, given, starts)
+  proof if has_one_extra_closer(given) { indentation_blames_one_closer(links, given, starts) }
   proof if starts.all(start => start is none) { no_lines_leave_the_table(links, given, starts) }
   Tree { tokens, diagnostics: diagnose(links), links }
 }

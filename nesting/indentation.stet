@@ -27,7 +27,7 @@ pub fn link_by_indentation(input: Numbered, starts: [Indentation?]) -> List<Link
     invariant is_never_cut_early(builder.links, input.roles.size)
     invariant supply.is_at(input.roles, at)
     invariant indentation == indentation_at(starts, at - 1) and builder.has_margins(margins, starts)
-    invariant builder.openers() == guided_groups(input.roles, starts, at)
+    invariant builder.openers() == indentation_groups(input.roles, starts, at)
     invariant follows_indentation(builder.links, input.roles, starts)
 
     indentation = starts[at] else indentation
@@ -80,15 +80,15 @@ fn Builder.add_leading_closer(
   claim @roles == old @roles and @links.size == at + 1 and keeps_closers(old @links, @links)
   claim @open_counts.size == old @open_counts.size
   claim @stack.size <= old @stack.size and @stack == (old @stack)[..@stack.size]
-  claim @openers() == after_guided_closer(@roles, starts, before, at)
-  claim is_guided_link(@roles, starts, before, at, @links[at])
+  claim @openers() == after_indentation_closer(@roles, starts, before, at)
+  claim is_indentation_link(@roles, starts, before, at, @links[at])
   claim if (old self).follows_simple_stack_if_balanced() { @follows_simple_stack_if_balanced() }
   claim if is_never_cut_early(old @links, @roles.size) { is_never_cut_early(@links, @roles.size) }
 
   proof if is_balanced(@roles)
       and @follows_simple_stack()
       and simple_stack(@roles, at) is not none {
-    rules_spare_balanced_input(@roles, starts, before, at)
+    indentation_spares_balanced_input(@roles, starts, before, at)
   }
 
   proof margins_agree(self, closer, supply, margins, starts)

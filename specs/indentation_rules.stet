@@ -62,7 +62,7 @@ pub spec fn is_too_deep<Kind: Key>(
 }
 
 // The groups that are still open after a closer. The two rules come before the table.
-pub spec fn after_guided_closer<Kind: Key>(
+pub spec fn after_indentation_closer<Kind: Key>(
   roles: [Role<Kind>],
   starts: [Indentation?],
   stack: [Int],
@@ -77,7 +77,7 @@ pub spec fn after_guided_closer<Kind: Key>(
 }
 
 // Whether a closer's link is the one that the two rules, or else the table, give it.
-pub spec fn is_guided_link<Kind: Key>(
+pub spec fn is_indentation_link<Kind: Key>(
   roles: [Role<Kind>],
   starts: [Indentation?],
   stack: [Int],
@@ -99,7 +99,7 @@ pub spec fn is_guided_link<Kind: Key>(
 }
 
 // The openers of the groups that are open after the first `count` tokens, with the innermost last.
-pub spec fn guided_groups<Kind: Key>(
+pub spec fn indentation_groups<Kind: Key>(
   roles: [Role<Kind>],
   starts: [Indentation?],
   count: Int,
@@ -108,11 +108,11 @@ pub spec fn guided_groups<Kind: Key>(
 
   if count <= 0 or count > roles.size { return [] }
   at = count - 1
-  stack = guided_groups(roles, starts, at)
+  stack = indentation_groups(roles, starts, at)
   match roles[at] {
     :ordinary => stack
     :opens(_) => stack + [at]
-    :closes(_) => after_guided_closer(roles, starts, stack, at)
+    :closes(_) => after_indentation_closer(roles, starts, stack, at)
   }
 }
 
@@ -122,7 +122,7 @@ pub spec fn follows_indentation<Kind: Key>(
   starts: [Indentation?],
 ) -> Bool {
   links.size <= roles.size and every at, link in links {
-    is_guided_link(roles, starts, guided_groups(roles, starts, at), at, link)
+    is_indentation_link(roles, starts, indentation_groups(roles, starts, at), at, link)
   }
 }
 

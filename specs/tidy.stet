@@ -6,7 +6,8 @@ import ../lines { Indentation, indentation_at }
 import ../roles { Role, fits }
 import ../shape { Link, is_fault, is_well_nested, suits_roles }
 import ./indentation_rules {
-  after_guided_closer, follows_indentation, guided_groups, is_guided_link, lined_up, lines_up,
+  after_indentation_closer, follows_indentation, indentation_groups, is_indentation_link, lined_up,
+  lines_up,
 }
 import ./recovery_rules { open_count, spare_closers, unwound }
 

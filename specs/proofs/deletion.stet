@@ -21,7 +21,7 @@ pub proof fn deletion_keeps_partners(
 
   partners = kept.map(from => kept_partner(source_links, kept, from))
   deletion_is_shown(source_links, source_roles, source_starts, kept, roles, starts, partners)
-  rules_find_partners(links, roles, starts, partners, roles.size)
+  indentation_finds_partners(links, roles, starts, partners, roles.size)
 }
 
 // Where a source token's partner is now, if it was kept.

@@ -4,12 +4,12 @@
 
 part of indentation_rules
 
-pub proof fn rules_blame_one_closer<Kind: Key>(
+pub proof fn indentation_blames_one_closer<Kind: Key>(
   links: [Link],
   roles: [Role<Kind>],
   starts: [Indentation?],
 ) {
-  require is_guided_tree(links, roles, starts), has_one_extra_closer(roles)
+  require is_indentation_tree(links, roles, starts), has_one_extra_closer(roles)
 
   claim links.count(link => is_fault(link)) == 1
 
@@ -27,7 +27,7 @@ pub proof fn rules_blame_one_closer<Kind: Key>(
   }
 }
 
-pub spec fn is_guided_tree<Kind: Key>(
+pub spec fn is_indentation_tree<Kind: Key>(
   links: [Link],
   roles: [Role<Kind>],
   starts: [Indentation?],
@@ -61,21 +61,24 @@ proof fn one_fault_is_left<Kind: Key>(
   extra: Int,
   at: Int,
 ) {
-  require is_guided_tree(links, roles, starts), 0 <= at <= extra < roles.size
+  require is_indentation_tree(links, roles, starts), 0 <= at <= extra < roles.size
   require is_balanced_from(roles, 0, extra), roles[extra] is :closes(_)
   require closes_all(roles, [], extra + 1, roles.size)
-  require stack_from(roles, 0, at) == guided_groups(roles, starts, at)
+  require stack_from(roles, 0, at) == indentation_groups(roles, starts, at)
   decreases extra - at
 
-  claim every open in guided_groups(roles, starts, at) { not is_fault(links[open]) }
+  claim every open in indentation_groups(roles, starts, at) { not is_fault(links[open]) }
   claim links[at..].count(link => is_fault(link)) == 1
 
-  stack = guided_groups(roles, starts, at)
+  stack = indentation_groups(roles, starts, at)
   balanced_stretch_closes_all(roles, 0, extra, at)
   if at == extra {
     no_fault_is_left(links, roles, starts, at + 1)
   } else {
-    if roles[at] is :closes(_) { rules_before_extra_closer(roles, starts, stack, extra, at) }
+    if roles[at] is :closes(_) {
+      indentation_before_extra_closer(roles, starts, stack, extra, at)
+    }
+
     if is_too_deep(roles, starts, stack, at) {
       no_fault_is_left(links, roles, starts, at + 1)
     } else {
@@ -91,15 +94,15 @@ proof fn no_fault_is_left<Kind: Key>(
   starts: [Indentation?],
   at: Int,
 ) {
-  require is_guided_tree(links, roles, starts), 0 <= at <= roles.size
-  require closes_all(roles, guided_groups(roles, starts, at), at, roles.size)
+  require is_indentation_tree(links, roles, starts), 0 <= at <= roles.size
+  require closes_all(roles, indentation_groups(roles, starts, at), at, roles.size)
   decreases roles.size - at
 
-  claim every open in guided_groups(roles, starts, at) { not is_fault(links[open]) }
+  claim every open in indentation_groups(roles, starts, at) { not is_fault(links[open]) }
   claim links[at..].count(link => is_fault(link)) == 0
 
   if at < roles.size {
-    stack = guided_groups(roles, starts, at)
+    stack = indentation_groups(roles, starts, at)
     if roles[at] is :closes(kind) {
       closers_are_spare(roles, stack, kind, at, roles.size)
       prove open_count(roles, stack, kind) == spare_closers(roles, kind, at + 1) + 1
@@ -110,7 +113,7 @@ proof fn no_fault_is_left<Kind: Key>(
   }
 }
 
-proof fn rules_before_extra_closer<Kind: Key>(
+proof fn indentation_before_extra_closer<Kind: Key>(
   roles: [Role<Kind>],
   starts: [Indentation?],
   stack: [Int],

@@ -3,7 +3,7 @@
 part of indentation_rules
 
 // In balanced input each open group needs one of the later closers, so neither rule applies.
-pub proof fn rules_spare_balanced_input<Kind: Key>(
+pub proof fn indentation_spares_balanced_input<Kind: Key>(
   roles: [Role<Kind>],
   starts: [Indentation?],
   stack: [Int],

@@ -2,7 +2,7 @@
 
 part of indentation_rules
 
-pub proof fn rules_ignore_names<A: Key, B: Key>(
+pub proof fn indentation_ignores_names<A: Key, B: Key>(
   links: [Link],
   before: [Role<A>],
   after: [Role<B>],
@@ -13,14 +13,14 @@ pub proof fn rules_ignore_names<A: Key, B: Key>(
   claim follows_indentation(links, before, starts)
 
   prove every at, link in links {
-    is_guided_link(before, starts, guided_groups(before, starts, at), at, link)
+    is_indentation_link(before, starts, indentation_groups(before, starts, at), at, link)
   } by {
-    guided_groups_ignore_names(before, after, starts, at)
-    guided_step_ignores_names(before, after, starts, guided_groups(after, starts, at), at)
+    indentation_groups_ignore_names(before, after, starts, at)
+    indentation_step_ignores_names(before, after, starts, indentation_groups(after, starts, at), at)
   }
 }
 
-proof fn guided_groups_ignore_names<A: Key, B: Key>(
+proof fn indentation_groups_ignore_names<A: Key, B: Key>(
   before: [Role<A>],
   after: [Role<B>],
   starts: [Indentation?],
@@ -29,21 +29,21 @@ proof fn guided_groups_ignore_names<A: Key, B: Key>(
   require is_renaming(before, after), 0 <= count <= before.size
   decreases count
 
-  claim guided_groups(before, starts, count) == guided_groups(after, starts, count)
+  claim indentation_groups(before, starts, count) == indentation_groups(after, starts, count)
 
   if count > 0 {
-    guided_groups_ignore_names(before, after, starts, count - 1)
-    guided_step_ignores_names(
+    indentation_groups_ignore_names(before, after, starts, count - 1)
+    indentation_step_ignores_names(
       before,
       after,
       starts,
-      guided_groups(after, starts, count - 1),
+      indentation_groups(after, starts, count - 1),
       count - 1,
     )
   }
 }
 
-proof fn guided_step_ignores_names<A: Key, B: Key>(
+proof fn indentation_step_ignores_names<A: Key, B: Key>(
   before: [Role<A>],
   after: [Role<B>],
   starts: [Indentation?],

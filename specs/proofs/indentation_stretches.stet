@@ -2,7 +2,7 @@
 
 part of indentation_rules
 
-pub proof fn rules_keep_stretches<Kind: Key>(
+pub proof fn indentation_keeps_stretches<Kind: Key>(
   links: [Link],
   roles: [Role<Kind>],
   starts: [Indentation?],
@@ -19,12 +19,12 @@ pub proof fn rules_keep_stretches<Kind: Key>(
       }
     }
   } by {
-    guided_stretch_so_far(links, roles, starts, start, end, end - start)
+    indentation_stretch_so_far(links, roles, starts, start, end, end - start)
   }
 }
 
 // Inside the stretch, the open groups are those from before it, with the simple stack's on top.
-proof fn guided_stretch_so_far<Kind: Key>(
+proof fn indentation_stretch_so_far<Kind: Key>(
   links: [Link],
   roles: [Role<Kind>],
   starts: [Indentation?],
@@ -39,14 +39,14 @@ proof fn guided_stretch_so_far<Kind: Key>(
   decreases count
 
   claim if simple_stack(roles[start..end], count) is some(stack) {
-    guided_groups(roles, starts, start + count)
-        == guided_groups(roles, starts, start) + stack.map(open => start + open)
+    indentation_groups(roles, starts, start + count)
+        == indentation_groups(roles, starts, start) + stack.map(open => start + open)
       and every at in start..start + count {
         is_paired_within(links, roles, start, end, at) or stack.has(at - start)
       }
   }
 
   if count > 0 {
-    guided_stretch_so_far(links, roles, starts, start, end, count - 1)
+    indentation_stretch_so_far(links, roles, starts, start, end, count - 1)
   }
 }

@@ -13,6 +13,6 @@ pub proof fn no_lines_leave_the_table<Kind: Key>(
   claim follows_table(links, roles) and is_never_cut_early(links, links.size)
 
   prove every count in 0..=roles.size {
-    guided_groups(roles, starts, count) == open_groups(roles, count)
+    indentation_groups(roles, starts, count) == open_groups(roles, count)
   }
 }

@@ -66,7 +66,7 @@ spec fn is_right_stack(roles: [Role<Int>], partners: [Int?], stack: [Int], count
     }
 }
 
-proof fn rules_find_partners(
+proof fn indentation_finds_partners(
   links: [Link],
   roles: [Role<Int>],
   starts: [Indentation?],
@@ -79,15 +79,15 @@ proof fn rules_find_partners(
     follows_indentation(links, roles, starts)
   decreases count
 
-  claim is_right_stack(roles, partners, guided_groups(roles, starts, count), count)
+  claim is_right_stack(roles, partners, indentation_groups(roles, starts, count), count)
   claim every at in 0..count {
     if roles[at] is :closes(_) { links[at] is :closer(open) and partners[at] == open }
   }
 
   if count > 0 {
     at = count - 1
-    rules_find_partners(links, roles, starts, partners, at)
-    stack = guided_groups(roles, starts, at)
+    indentation_finds_partners(links, roles, starts, partners, at)
+    stack = indentation_groups(roles, starts, at)
     if roles[at] is :closes(_) and partners[at] is some(open) {
       if stack.find(open) is some(depth) {
         closer_finds_partner(roles, starts, partners, stack, at, depth, links[at])
@@ -115,9 +115,10 @@ proof fn closer_finds_partner(
       and indentation_at(starts, stack[inner]) > indentation_at(starts, stack[depth])
   }
 
-  require link is :closer(_) | :misfit(_) | :stray, is_guided_link(roles, starts, stack, at, link)
+  require link is :closer(_) | :misfit(_) | :stray,
+    is_indentation_link(roles, starts, stack, at, link)
 
-  claim after_guided_closer(roles, starts, stack, at) == stack[..depth]
+  claim after_indentation_closer(roles, starts, stack, at) == stack[..depth]
   claim link is :closer(open) and open == stack[depth]
 
   if depth < stack.size - 1 and roles[at] is :closes(kind) {
