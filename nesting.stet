@@ -10,7 +10,7 @@ import ./margins { Margin, Margins }
 import ./roles { Numbered, Role, fits }
 import ./shape { Ending, Link, is_fault, is_never_cut_early, is_well_nested, suits_roles }
 import ./supply { Supply }
-import ./specs/balance { is_balanced, is_simple_pair, simple_stack }
+import ./specs/balance { is_balanced, is_sheltered, is_simple_pair, simple_stack }
 import ./specs/flat_rules {
   around_opener, closes_by_flat_rule, ends_by_flat_rule, flat_groups, flat_partner, has_flat_opener,
 }

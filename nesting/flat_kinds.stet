@@ -14,7 +14,7 @@ pub fn link_with_flat_kinds(input: Numbered, is_flat: [Bool]) -> List<Link> {
   claim has_flat_opener(input.roles, is_flat) or is_never_cut_early(result, result.size)
   claim result.any(link => is_fault(link)) or is_balanced(input.roles)
 
-  is_intact = find_intact_groups(input.roles)
+  intact_flags = find_intact_groups(input.roles)
   var supply = Supply(input)
   var builder = Builder { roles: input.roles, open_counts: List.filled(input.kind_count, 0) }
   for at, role in input.roles {
@@ -35,7 +35,9 @@ pub fn link_with_flat_kinds(input: Numbered, is_flat: [Bool]) -> List<Link> {
         supply.pass(at, kind)
 
         // The groups inside an intact one are intact too, so only the innermost has to be asked.
-        if is_flat[at] and builder.stack.last() is some(innermost) and not is_intact[innermost.at] {
+        if is_flat[at]
+            and builder.stack.last() is some(innermost)
+            and not intact_flags[innermost.at] {
           builder.end_groups_of(kind)
         }
 

@@ -17,7 +17,7 @@ pub fn link_by_indentation(input: Numbered, starts: [Indentation?]) -> List<Link
     }
   }
 
-  is_sheltered = find_sheltered_closers(input.roles)
+  sheltered_flags = find_sheltered_closers(input.roles)
   var supply = Supply(input), margins = Margins(input.kind_count), indentation: Indentation = 0
   var builder = Builder { roles: input.roles, open_counts: List.filled(input.kind_count, 0) }
   for at, role in input.roles {
@@ -45,7 +45,7 @@ pub fn link_by_indentation(input: Numbered, starts: [Indentation?]) -> List<Link
         } else {
           builder.add_leading_closer(
             Margin { kind, indentation },
-            is_sheltered[at],
+            sheltered_flags[at],
             supply,
             margins,
             proof_only(starts),
@@ -64,7 +64,7 @@ pub fn link_by_indentation(input: Numbered, starts: [Indentation?]) -> List<Link
 fn Builder.add_leading_closer(
   edit self,
   closer: Margin,
-  is_sheltered: Bool,
+  has_shelter: Bool,
   supply: Supply,
   margins: Margins,
   starts: ProofOnly<[Indentation?]>,
@@ -72,7 +72,7 @@ fn Builder.add_leading_closer(
   proved require @roles.get(@links.size) == :closes(closer.kind) and closer.kind < @open_counts.size
   proved require starts.size == @roles.size and starts[@links.size] == closer.indentation
   proved require supply.is_at(@roles, @links.size + 1) and @has_margins(margins, starts)
-  proved require is_sheltered == balance.is_sheltered(@roles, @links.size)
+  proved require has_shelter == is_sheltered(@roles, @links.size)
 
   spec at = old @links.size
   spec before = (old self).openers()
@@ -94,8 +94,8 @@ fn Builder.add_leading_closer(
   proof margins_agree(self, closer, supply, margins, starts)
   if lined_up_depth(closer, supply, margins) is some(depth) {
     @close_group_at(depth)
-  } else if is_too_deep(closer, margins)
-      and not is_sheltered
+  } else if is_deeper_than_its_group(closer, margins)
+      and not has_shelter
       and not @is_short_of_closers(closer.kind, supply) {
     @links.push(:stray)
   } else {
@@ -116,8 +116,9 @@ fn lined_up_depth(closer: Margin, supply: Supply, margins: Margins) -> Size? {
   if margins.groups[depth].rank >= supply.closers_left(closer.kind) { depth } else { none }
 }
 
-// Whether the innermost group is of a closer's kind, but is indented less.
-fn is_too_deep(closer: Margin, margins: Margins) -> Bool {
+// Whether the innermost group is of a closer's kind, but is indented less. The closer is only too
+// deep if it also has no shelter, and its kind isn't short.
+fn is_deeper_than_its_group(closer: Margin, margins: Margins) -> Bool {
   margins.groups.last() is some(innermost)
     and innermost.margin.kind == closer.kind
     and innermost.margin.indentation < closer.indentation
