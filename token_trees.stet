@@ -11,7 +11,9 @@ import ./lines
 import ./nesting
 import ./roles
 import ./shape { Link, is_fault, is_never_cut_early, is_well_nested, suits_roles }
-import ./specs/balance { has_one_extra_closer, is_balanced, is_simple_pair, simple_stack }
+import ./specs/balance {
+  has_one_extra_closer, is_balanced, is_simple_pair, simple_stack_ignores_names,
+}
 import ./specs/flat_rules {
   adopts_no_sibling, balanced_input_is_kept, closes_by_flat_rule, ends_by_flat_rule,
   flat_rule_ignores_names, flat_rule_keeps_stretches, flat_rule_makes_siblings,
@@ -139,11 +141,7 @@ pub fn nest<Token: Any, Kind: Key>(
   claim is_in_order(result.diagnostics) and has_no_repeats(result.diagnostics)
 
   numbered = roles.number(tokens, role_of)
-
-  // A simple stack does the same whatever the kinds are called.
-  prove every count in 0..=given.size {
-    simple_stack(given, count) == simple_stack(numbered.roles, count)
-  }
+  proof simple_stack_ignores_names(given, numbered.roles)
 
   links = nesting.link(numbered)
   proof table_ignores_names(links, given, numbered.roles)
@@ -184,9 +182,7 @@ pub fn nest_by_indentation<Token: Any, Kind: Key>(
 
   numbered = roles.number(tokens, role_of)
   starts = tokens.map(indentation_of)
-  prove every count in 0..=given.size {
-    simple_stack(given, count) == simple_stack(numbered.roles, count)
-  }
+  proof simple_stack_ignores_names(given, numbered.roles)
 
   var links = nesting.link_by_indentation(numbered, starts)
   dedents.end_unclosed_groups(edit links, starts)
@@ -235,9 +231,7 @@ pub fn nest_with_flat_kinds<Token: Any, Kind: Key + Copy>(
   flat = Set.of(flat_kinds)
   is_flat = answers.map(role => role is :opens(kind) | :closes(kind) and flat.has(kind))
   prove is_flat == given_flat
-  prove every count in 0..=given.size {
-    simple_stack(given, count) == simple_stack(numbered.roles, count)
-  }
+  proof simple_stack_ignores_names(given, numbered.roles)
 
   links = nesting.link_with_flat_kinds(numbered, is_flat)
   proof flat_rule_ignores_names(links, given, numbered.roles, is_flat)

@@ -1,6 +1,6 @@
 // What "balanced" and "a simple stack" mean in the package's claims. None of this is compiled.
 
-part proofs/intact_groups, proofs/shelter
+part proofs/balance_renaming, proofs/intact_groups, proofs/shelter
 
 import ../roles { Role, fits, is_renaming }
 
