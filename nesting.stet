@@ -12,7 +12,8 @@ import ./shape { Ending, Link, is_fault, is_never_cut_early, is_well_nested, sui
 import ./supply { Supply }
 import ./specs/balance { is_balanced, is_sheltered, is_simple_pair, simple_stack }
 import ./specs/flat_rules {
-  around_opener, closes_by_flat_rule, ends_by_flat_rule, flat_groups, flat_partner, has_flat_opener,
+  around_opener, closes_by_flat_rule, ends_by_flat_rule, flat_brackets, flat_groups, flat_partner,
+  has_flat_opener,
 }
 import ./specs/indentation_rules {
   after_indentation_closer, follows_indentation, indentation_groups,

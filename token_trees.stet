@@ -15,7 +15,7 @@ import ./specs/balance {
   has_one_extra_closer, is_balanced, is_simple_pair, simple_stack_ignores_names,
 }
 import ./specs/flat_rules {
-  adopts_no_sibling, balanced_input_is_kept, closes_by_flat_rule, ends_by_flat_rule,
+  adopts_no_sibling, balanced_input_is_kept, closes_by_flat_rule, ends_by_flat_rule, flat_brackets,
   flat_rule_ignores_names, flat_rule_keeps_stretches, flat_rule_makes_siblings,
   flat_rule_wastes_no_closer, has_flat_opener, no_flat_kinds_leave_the_table, wastes_no_flat_closer,
 }
@@ -203,7 +203,7 @@ pub fn nest_with_flat_kinds<Token: Any, Kind: Key + Copy>(
   flat_kinds: [Kind],
 ) -> Tree<Token> {
   spec given = (old tokens).map(role_of)
-  spec given_flat = given.map(role => role is :opens(kind) | :closes(kind) and flat_kinds.has(kind))
+  spec given_flat = flat_brackets(given, flat_kinds)
 
   // Whichever kinds are flat, these hold as they do for `nest`.
   claim identical(result.tokens, old tokens)
@@ -226,11 +226,11 @@ pub fn nest_with_flat_kinds<Token: Any, Kind: Key + Copy>(
     follows_table(result.links, given) and is_never_cut_early(result.links, given.size)
   }
 
+  // `role_of` may be asked only once about each token, so its answers are kept for two uses.
+  // They're roles already, which is why numbering them needs only `role => role`.
   answers = tokens.map(role_of)
   numbered = roles.number(answers, role => role)
-  flat = Set.of(flat_kinds)
-  is_flat = answers.map(role => role is :opens(kind) | :closes(kind) and flat.has(kind))
-  prove is_flat == given_flat
+  is_flat = nesting.find_flat_brackets(answers, flat_kinds)
   proof simple_stack_ignores_names(given, numbered.roles)
 
   links = nesting.link_with_flat_kinds(numbered, is_flat)

@@ -2,6 +2,18 @@
 
 part of nesting
 
+// Returns, for each token, whether it's a bracket of a flat kind. It's inline because the lookups
+// are slower otherwise.
+pub inline fn find_flat_brackets<Kind: Key + Copy>(
+  roles: [Role<Kind>],
+  flat_kinds: [Kind],
+) -> List<Bool> {
+  claim result == flat_brackets(roles, flat_kinds)
+
+  flat = Set.of(flat_kinds)
+  roles.map(role => role is :opens(kind) | :closes(kind) and flat.has(kind))
+}
+
 // Pairs the brackets as `link` does, but an opener for which `is_flat` is set ends the open group
 // of its kind, and such a closer closes the nearest one. It's a loop of its own so that `link`
 // doesn't pay for that.

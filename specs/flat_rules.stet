@@ -1,6 +1,6 @@
 // What README.md's rules for flat kinds mean in the package's claims. None of this is compiled.
 //
-// A list called `is_flat` has an item for each token: whether it's a bracket of a flat kind.
+// A list called `is_flat` is one that `flat_brackets` gives.
 
 part proofs/flat_closers, proofs/flat_renaming, proofs/flat_siblings, proofs/flat_stretches
 part proofs/no_flat_kinds
@@ -14,6 +14,11 @@ import ./balance {
 import ./recovery_rules {
   after_closer, follows_table, is_paired_within, is_table_link, keeps_balanced_stretches,
   open_groups, step_ignores_names,
+}
+
+// For each token, whether it's a bracket of a flat kind.
+pub spec fn flat_brackets<Kind: Key>(roles: [Role<Kind>], flat_kinds: [Kind]) -> [Bool] {
+  roles.map(role => role is :opens(kind) | :closes(kind) and flat_kinds.has(kind))
 }
 
 pub spec fn has_flat_opener<Kind: Key>(roles: [Role<Kind>], is_flat: [Bool]) -> Bool {

@@ -8,8 +8,7 @@ pub proof fn flat_rule_makes_siblings<Kind: Key>(
   flat_kinds: [Kind],
   is_flat: [Bool],
 ) {
-  require is_flat
-    == roles.map(role => role is :opens(kind) | :closes(kind) and flat_kinds.has(kind))
+  require is_flat == flat_brackets(roles, flat_kinds)
   require keeps_balanced_stretches(links, roles), ends_by_flat_rule(links, roles, is_flat)
   require is_well_nested(links, links.size)
 

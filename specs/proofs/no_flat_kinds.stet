@@ -8,8 +8,7 @@ pub proof fn no_flat_kinds_leave_the_table<Kind: Key>(
   flat_kinds: [Kind],
   is_flat: [Bool],
 ) {
-  require is_flat
-    == roles.map(role => role is :opens(kind) | :closes(kind) and flat_kinds.has(kind))
+  require is_flat == flat_brackets(roles, flat_kinds)
   require not has_flat_opener(roles, is_flat), closes_by_flat_rule(links, roles, is_flat)
 
   claim follows_table(links, roles)
