@@ -114,6 +114,7 @@ pub type Tree<Token: Any> {
 }
   claim @links.size == @tokens.size and is_well_nested(@links, @links.size)
   claim every diagnostic in @diagnostics { diagnostic.is_true_of(@links) }
+  claim is_in_order(@diagnostics) and has_no_repeats(@diagnostics)
 
 // Builds the tree. It calls `role_of` once for each token, in order.
 pub fn nest<Token: Any, Kind: Key>(
@@ -123,11 +124,7 @@ pub fn nest<Token: Any, Kind: Key>(
   spec given = (old tokens).map(role_of)
 
   claim identical(result.tokens, old tokens)
-  claim suits_roles(result.links, given)
-
-  // Only balanced input has no diagnostics, and its brackets pair up as on a simple stack.
-  claim result.diagnostics.is_empty() == is_balanced(given)
-  claim if is_balanced(given) { result.has_simple_pairs(given) }
+  claim result.keeps_shared_rules(given)
 
   // Each closer closes a group, is mismatched or is stray, as README.md's recovery table says.
   claim follows_table(result.links, given)
@@ -135,10 +132,6 @@ pub fn nest<Token: Any, Kind: Key>(
 
   // A mistake never spoils a balanced stretch of the input.
   claim keeps_balanced_stretches(result.links, given)
-  claim if has_one_extra_closer(given) { result.diagnostics.size == 1 }
-
-  claim result.points_at_unpaired_brackets(given)
-  claim is_in_order(result.diagnostics) and has_no_repeats(result.diagnostics)
 
   numbered = roles.number(tokens, role_of)
   proof simple_stack_ignores_names(given, numbered.roles)
@@ -161,21 +154,18 @@ pub fn nest_by_indentation<Token: Any, Kind: Key>(
   spec given = (old tokens).map(role_of)
   spec given_starts = (old tokens).map(indentation_of)
 
-  // However wrong the indentation is, these hold as they do for `nest`.
   claim identical(result.tokens, old tokens)
-  claim suits_roles(result.links, given)
-  claim result.diagnostics.is_empty() == is_balanced(given)
-  claim if is_balanced(given) { result.has_simple_pairs(given) }
-  claim if has_one_extra_closer(given) { result.diagnostics.size == 1 }
-  claim result.points_at_unpaired_brackets(given)
-  claim is_in_order(result.diagnostics) and has_no_repeats(result.diagnostics)
+  claim result.keeps_shared_rules(given)
 
   // Each closer is treated, and each unclosed group ends, as README.md's rules say.
   claim follows_indentation(result.links, given, given_starts)
   claim swallows_no_dedent(result.links, given_starts, given.size)
   claim is_cut_only_at_dedents(result.links, given_starts)
 
+  // A mistake never spoils a balanced stretch whose closers line up.
   claim keeps_lined_up_stretches(result.links, given, given_starts)
+
+  // If no token starts a line, it does as `nest` does.
   claim if given_starts.all(start => start is none) {
     follows_table(result.links, given) and is_never_cut_early(result.links, given.size)
   }
@@ -205,23 +195,21 @@ pub fn nest_with_flat_kinds<Token: Any, Kind: Key + Copy>(
   spec given = (old tokens).map(role_of)
   spec given_flat = flat_brackets(given, flat_kinds)
 
-  // Whichever kinds are flat, these hold as they do for `nest`.
   claim identical(result.tokens, old tokens)
-  claim suits_roles(result.links, given)
-  claim result.diagnostics.is_empty() == is_balanced(given)
-  claim if is_balanced(given) { result.has_simple_pairs(given) }
-  claim keeps_balanced_stretches(result.links, given)
-  claim if has_one_extra_closer(given) { result.diagnostics.size == 1 }
-  claim result.points_at_unpaired_brackets(given)
-  claim is_in_order(result.diagnostics) and has_no_repeats(result.diagnostics)
+  claim result.keeps_shared_rules(given)
 
   // Each closer is treated, and each group ends, as README.md's table and its rules for flat kinds
   // say.
   claim closes_by_flat_rule(result.links, given, given_flat)
   claim ends_by_flat_rule(result.links, given, given_flat)
 
+  // A mistake never spoils a balanced stretch, and a flat kind's groups and closers go where they
+  // belong.
+  claim keeps_balanced_stretches(result.links, given)
   claim adopts_no_sibling(result.links, given, flat_kinds)
   claim wastes_no_flat_closer(result.links, given, flat_kinds)
+
+  // If no token opens a flat kind, it does as `nest` does.
   claim if not has_flat_opener(given, given_flat) {
     follows_table(result.links, given) and is_never_cut_early(result.links, given.size)
   }
@@ -245,6 +233,16 @@ pub fn nest_with_flat_kinds<Token: Any, Kind: Key + Copy>(
   }
 
   Tree { tokens, diagnostics: diagnose(links), links }
+}
+
+// What all three calls promise, however wrong the indentation is and whichever kinds are flat.
+spec fn Tree.keeps_shared_rules<Token: Any, Kind: Key>(self, given: [Role<Kind>]) -> Bool {
+  suits_roles(@links, given)
+    and @points_at_unpaired_brackets(given)
+    // Only balanced input has no diagnostics, and its brackets pair up as on a simple stack.
+    and @diagnostics.is_empty() == is_balanced(given)
+    and (if is_balanced(given) { @has_simple_pairs(given) } else { true })
+    and if has_one_extra_closer(given) { @diagnostics.size == 1 } else { true }
 }
 
 // This is for the proofs in proved.stet.
