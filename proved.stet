@@ -65,7 +65,7 @@ pub fn nest_with_and_without_indentation(
   (plain, indented)
 }
 
-// If no kind is named as flat, or none that any token opens, the tree is `nest`'s.
+// If no kind is flat, or none that any token opens, the tree is `nest`'s.
 pub fn nest_with_and_without_flat_kinds(
   tokens: List<Role<Int>>,
   flat_kinds: [Int],

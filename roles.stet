@@ -1,5 +1,5 @@
-// What each token does, with the caller's kinds of bracket replaced by small numbers. The rest of
-// the package works on those, so it hashes each bracket only once and isn't generic.
+// What each token does, with the caller's kinds of bracket replaced by small numbers. The brackets
+// are paired by those, so the code that pairs them isn't generic and never hashes a caller's kind.
 
 pub type Role<Kind: Any> = opens(Kind) | closes(Kind) | ordinary
 
@@ -49,7 +49,7 @@ pub fn number<Token: Any, Kind: Key>(
   Numbered { roles, kind_count: numbers.size }
 }
 
-// This is inline so that a program which nests both ways doesn't make either slower.
+// This is inline so that a program which nests in several ways doesn't make any of them slower.
 inline fn number_of<Kind: Key>(edit numbers: Map<Kind, Size>, take kind: Kind) -> Size {
   if numbers.get(kind) is some(known) { return known }
   fresh = numbers.size

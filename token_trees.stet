@@ -75,8 +75,8 @@ pub fn nest<Token: Any, Kind: Key>(
 }
 
 // Builds the tree as `nest` does, but lets the indentation guide the repairs. `indentation_of`
-// returns the indentation of the line that a token starts, or none if it doesn't start one. Each
-// function is called once for each token, in order.
+// returns the indentation of the line that a token starts, or none if it doesn't start one. It
+// calls `role_of` once for each token, in order, and only then does the same with `indentation_of`.
 pub fn nest_by_indentation<Token: Any, Kind: Key>(
   take tokens: List<Token>,
   role_of: fn(Token) -> Role<Kind>,

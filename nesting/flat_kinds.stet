@@ -14,9 +14,9 @@ pub inline fn find_flat_brackets<Kind: Key + Copy>(
   roles.map(role => role is :opens(kind) | :closes(kind) and flat.has(kind))
 }
 
-// Pairs the brackets as `link` does, but an opener for which `is_flat` is set ends the open group
-// of its kind, and such a closer closes the nearest one. It's a loop of its own so that `link`
-// doesn't pay for that.
+// Pairs the brackets as `link` does, but an opener of a flat kind ends the open group of its kind,
+// and such a closer closes the nearest one. It's a loop of its own so that `link` doesn't pay for
+// that.
 pub fn link_with_flat_kinds(input: Numbered, is_flat: [Bool]) -> List<Link> {
   proved require is_flat.size == input.roles.size
 

@@ -38,8 +38,8 @@ pub fn link(input: Numbered) -> List<Link> {
   builder.links
 }
 
-// This is the recovery rule. A closer that doesn't fit the innermost group may cut it short only if
-// no later closer could do the job instead. It's inline so that having a second caller doesn't slow
+// This is the recovery table. A closer that doesn't fit the innermost group may cut it short only
+// if no later closer could do the job instead. It's inline so that its other callers don't slow
 // `link` down.
 inline fn Builder.add_closer(edit self, kind: Size, supply: Supply) {
   proved require @roles.get(@links.size) == :closes(kind) and kind < @open_counts.size
