@@ -1,5 +1,5 @@
-import token_trees { Tree, nest_with_flat_kinds }
-import ./helpers { Symbol, char_role, flat_tree_of, outline, spans, text_of, tree_of }
+import token_trees { Tree }
+import ./helpers { Symbol, flat_tree_of, outline, spans, text_of, tree_of }
 
 fn frames(text: Str) -> Tree<Char> { flat_tree_of(text, `{`) }
 
@@ -9,9 +9,9 @@ test "a frame that lost its end is over when the next begins" {
   expect tree.roots().count() == 3
   expect tree.diagnostics == [:unclosed(0)]
 
-  unnamed = flat_tree_of(`{a{b}{c}`, "")
-  expect unnamed.roots().list() == [:group(try unnamed.group_at(0))]
-  expect spans(unnamed) == "0..8 unclosed, 2..5 closed, 5..8 closed"
+  none_flat = flat_tree_of(`{a{b}{c}`, "")
+  expect none_flat.roots().list() == [:group(try none_flat.group_at(0))]
+  expect spans(none_flat) == "0..8 unclosed, 2..5 closed, 5..8 closed"
 }
 
 test "the groups that are open inside a frame end with it" {
@@ -36,14 +36,14 @@ test "every frame may lose its end" {
   expect tree.diagnostics == [:unclosed(0), :unclosed(2), :unclosed(4)]
 }
 
-test "other kinds nest in themselves, unless they're named too" {
+test "other kinds nest in themselves, unless they're flat too" {
   tree = frames(`{(a(b)}`)
   expect spans(tree) == "0..7 closed, 1..6 unclosed, 3..6 closed"
   expect tree.diagnostics == [:unclosed(1)]
 
-  named = flat_tree_of(`{(a(b)}`, `{([`)
-  expect spans(named) == "0..7 closed, 1..3 unclosed, 3..6 closed"
-  expect named.diagnostics == [:unclosed(1)]
+  all_flat = flat_tree_of(`{(a(b)}`, `{([`)
+  expect spans(all_flat) == "0..7 closed, 1..3 unclosed, 3..6 closed"
+  expect all_flat.diagnostics == [:unclosed(1)]
 }
 
 test "other closers go by the recovery table" {
@@ -69,9 +69,9 @@ test "the first of two end markers ends a frame, if its kind is flat" {
   expect spans(tree) == "0..3 closed, 1..2 unclosed"
   expect tree.diagnostics == [:unclosed(1), :stray(3), :stray(4)]
 
-  unnamed = flat_tree_of(`{(})}`, "")
-  expect spans(unnamed) == "0..5 closed, 1..4 closed"
-  expect unnamed.diagnostics == [:stray(2)]
+  none_flat = flat_tree_of(`{(})}`, "")
+  expect spans(none_flat) == "0..5 closed, 1..4 closed"
+  expect none_flat.diagnostics == [:stray(2)]
 }
 
 test "the closer of a group around a frame can end the frame" {
@@ -109,7 +109,7 @@ test "a thousand frames are a thousand roots, though the tenth lost its end" {
   expect tree.diagnostics == [:unclosed(45)]
 }
 
-test "balanced input gets the simple stack's tree, even where a named kind is inside itself" {
+test "balanced input gets the simple stack's tree, even where a flat kind is inside itself" {
   tree = frames(`{a{b}c}`)
   expect spans(tree) == "0..7 closed, 2..5 closed"
   expect tree.diagnostics.is_empty()
@@ -132,33 +132,15 @@ test "in a frame that lost its end, a call that lost its beginning ends the fram
   expect tree.diagnostics == [:mismatched(0, 1)]
 }
 
-test "a kind may be named twice, or never turn up" {
+test "a kind may be listed twice, or never turn up" {
   expect outline(flat_tree_of("(a(b", "<(x(")) == `{(a?}{(b?}`
 }
 
-test "if no kind that turns up is named, the tree is the one that nest gives" (
+test "if no kind that turns up is flat, the tree is the one that nest gives" (
   symbols: List<Symbol>,
 ) {
   text = text_of(symbols)
   tree = flat_tree_of(text, each("", `{`))
   expected = tree_of(text)
   expect tree.walk().list() == expected.walk().list() and tree.diagnostics == expected.diagnostics
-}
-
-test "role_of is asked about each token once, in order, and may keep state" (
-  symbols: List<Symbol>,
-) {
-  var asked = List<Int>()
-  positions = List.filled_by(symbols.size, at => at)
-  tree = nest_with_flat_kinds(
-    positions,
-    at => {
-      asked.push(at)
-      char_role(symbols[asked.size - 1].char)
-    },
-    ['('],
-  )
-
-  expect asked == positions
-  expect tree.groups() == flat_tree_of(text_of(symbols), "(").groups()
 }

@@ -49,6 +49,9 @@ pub fn source_of(pieces: [Piece]) -> Text {
   words.join(" ")
 }
 
+// The tree's tokens are plain Chars, so that the other helpers can read it. A Char doesn't have its
+// indentation, but each is asked about once, in order, so the answers are popped off a reversed
+// list. That also tests an `indentation_of` which keeps state.
 pub fn indented_tree_of(pieces: [Piece]) -> Tree<Char> {
   var starts = pieces.map(piece => piece.start).reversed()
   nest_by_indentation(pieces.map(piece => piece.char), char_role, _ => {

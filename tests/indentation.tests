@@ -161,21 +161,3 @@ test "if no token starts a line, the tree is the one that nest gives" (symbols: 
   expected = tree_of(text)
   expect tree.walk().list() == expected.walk().list() and tree.diagnostics == expected.diagnostics
 }
-
-test "each function is asked about each token once, in order" (symbols: List<Symbol>) {
-  var roles_asked = List<Int>(), starts_asked = List<Int>()
-  positions = List.filled_by(symbols.size, at => at)
-  _ = nest_by_indentation(
-    positions,
-    at => {
-      roles_asked.push(at)
-      char_role(symbols[at].char)
-    },
-    at => {
-      starts_asked.push(at)
-      if at % 2 == 0 { at % 3 } else { none }
-    },
-  )
-
-  expect roles_asked == positions and starts_asked == positions
-}

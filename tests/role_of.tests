@@ -1,5 +1,7 @@
-import token_trees { Role, nest, nest_by_indentation }
-import ./helpers { Symbol, char_role, outline, text_of, tree_of }
+// How the three calls ask the caller's functions about the tokens.
+
+import token_trees { Role, nest, nest_by_indentation, nest_with_flat_kinds }
+import ./helpers { Symbol, char_role, flat_tree_of, outline, text_of, tree_of }
 
 test "nest asks about each token once, in order" (symbols: List<Symbol>) {
   var asked = List<Int>()
@@ -10,6 +12,44 @@ test "nest asks about each token once, in order" (symbols: List<Symbol>) {
   })
 
   expect asked == positions
+}
+
+test "nest_by_indentation asks each function about each token once, in order" (
+  symbols: List<Symbol>,
+) {
+  var roles_asked = List<Int>(), starts_asked = List<Int>()
+  positions = List.filled_by(symbols.size, at => at)
+  _ = nest_by_indentation(
+    positions,
+    at => {
+      roles_asked.push(at)
+      char_role(symbols[at].char)
+    },
+    at => {
+      starts_asked.push(at)
+      if at % 2 == 0 { at % 3 } else { none }
+    },
+  )
+
+  expect roles_asked == positions and starts_asked == positions
+}
+
+test "nest_with_flat_kinds asks about each token once, in order, and role_of may keep state" (
+  symbols: List<Symbol>,
+) {
+  var asked = List<Int>()
+  positions = List.filled_by(symbols.size, at => at)
+  tree = nest_with_flat_kinds(
+    positions,
+    at => {
+      asked.push(at)
+      char_role(symbols[asked.size - 1].char)
+    },
+    ['('],
+  )
+
+  expect asked == positions
+  expect tree.groups() == flat_tree_of(text_of(symbols), "(").groups()
 }
 
 // Two closures can't both change one variable, so they share their log through a port.

@@ -25,6 +25,23 @@ fn simple_pairs(text: Str) -> List<(Int, Int)>? {
   if stack.is_empty() { pairs.sorted() } else { none }
 }
 
+// Returns the pairs of each balanced stretch, with positions that count from the start of the text.
+fn balanced_stretches(text: Str) -> List<List<(Int, Int)>> {
+  var stretches = List<List<(Int, Int)>>()
+  for start in 0..text.size {
+    for end in start + 2..=text.size {
+      pairs = simple_pairs(text[start..end]) else continue
+      stretches.push(pairs.map(((open, close)) => (start + open, start + close)))
+    }
+  }
+
+  stretches
+}
+
+fn has_pairs(tree: Tree<Char>, pairs: [(Int, Int)]) -> Bool {
+  pairs.all(((open, close)) => tree.group_at(open)?.close() == close)
+}
+
 fn fits(opener: u8, closer: u8) -> Bool {
   openers.has(opener) and openers.find(opener) == closers.find(closer)
 }
@@ -100,18 +117,12 @@ test "the rules hold however wrong the indentation is" {
 test "a balanced stretch is kept if its closers that start a line are indented as their groups" {
   for pieces in indented_inputs() {
     tree = indented_tree_of(pieces)
-    text = chars_of(pieces)
-    for start in 0..text.size {
-      for end in start + 2..=text.size {
-        pairs = (simple_pairs(text[start..end]) else continue).map(
-          ((open, close)) => (start + open, start + close)
-        )
-        if pairs.all(((open, close)) => {
-          pieces[close].start is none or pieces[close].start == indentation_at(pieces, open)
-        }) {
-          expect pairs.all(((open, close)) => tree.group_at(open)?.close() == close)
-        }
-      }
+    for pairs in balanced_stretches(chars_of(pieces)) {
+      is_lined_up = pairs.all(((open, close)) => {
+        pieces[close].start is none or pieces[close].start == indentation_at(pieces, open)
+      })
+
+      if is_lined_up { expect has_pairs(tree, pairs) }
     }
   }
 }
@@ -127,12 +138,7 @@ test "the rules hold whichever kinds are flat" {
 test "a balanced stretch is kept whichever kinds are flat" {
   for (text, flat_kinds) in flat_inputs() {
     tree = flat_tree_of(text, flat_kinds)
-    for start in 0..text.size {
-      for end in start + 2..=text.size {
-        pairs = simple_pairs(text[start..end]) else continue
-        expect pairs.all(((open, close)) => tree.group_at(start + open)?.close() == start + close)
-      }
-    }
+    for pairs in balanced_stretches(text) { expect has_pairs(tree, pairs) }
   }
 }
 
